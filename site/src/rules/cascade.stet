@@ -1,4 +1,5 @@
-// A page's breakpoints, from the widest to the narrowest.
+// A page's breakpoints, from the widest to the narrowest, and the values that flow down them.
+import ./kinds { Slot }
 
 // The preview can be any width from `least_width` to `most_width`.
 pub const least_width = 240
@@ -10,7 +11,7 @@ pub const most_breakpoints = 6
 // The last width that a breakpoint covers. It leaves the widest one some width to be previewed at.
 pub type Edge = Int where least_width <= it < most_width
 
-pub data Breakpoint { name: Text, max_width: Edge? }
+pub data Breakpoint { name: Text, max_width: Edge?, overrides: Map<Slot, Int> = Map() }
 
 pub type Refusal = edge_taken | too_many
 
@@ -28,6 +29,9 @@ pub type Cascade { pub readonly breakpoints: List<Breakpoint> }
   claim @breakpoints[0].max_width is none
   claim every narrow in 0..@breakpoints.size {
     every wide in 0..narrow { @breakpoints[wide].is_wider_than(@breakpoints[narrow]) }
+  }
+  claim every breakpoint in @breakpoints {
+    every slot, value in breakpoint.overrides { slot.setting.allows(value) }
   }
 
 pub fn Cascade.new(widest_name: Str) -> Cascade {
@@ -60,6 +64,13 @@ pub fn Cascade.add(edit self, name: Str, edge: Edge) -> Size {
   claim fails == (is_taken or old @count() == most_breakpoints)
   claim if fails { identical(self, old self) } else { @breakpoints[result].max_width == edge }
 
+  // The page looks as it did at every width.
+  claim every width: Size {
+    every slot: Slot {
+      @value_at_width(slot, width) == (old self).value_at_width(slot, width)
+    }
+  }
+
   if @breakpoints.any(it => it.max_width == edge) { fail Refusal.edge_taken }
   if @count() == most_breakpoints { fail Refusal.too_many }
   at = @at_width(edge) + 1
@@ -70,6 +81,8 @@ pub fn Cascade.add(edit self, name: Str, edge: Edge) -> Size {
 // Its widths go to the next wider breakpoint.
 pub fn Cascade.remove(edit self, at: Size) {
   require 0 < at < @count()
+
+  claim @keeps_wider(old self, at)
 
   _ = @breakpoints.remove(at)
 }
@@ -91,6 +104,87 @@ pub fn Cascade.edge_limits(self, at: Size) -> (Edge, Edge) {
 pub fn Cascade.move_edge(edit self, at: Size, width: Int) {
   require 0 < at < @count()
 
+  claim @keeps_wider(old self, @count())
+
   (least, most) = @edge_limits(at)
   @breakpoints[at].max_width = width.clamp(least, most)
+}
+
+pub fn Cascade.override(self, slot: Slot, at: Size) -> Int? {
+  require at < @count()
+
+  @breakpoints[at].overrides.get(slot)
+}
+
+// The breakpoint that a value comes from. That's the nearest one to override it, looking from `at`
+// toward the widest. A default counts as coming from the widest.
+pub fn Cascade.source(self, slot: Slot, at: Size) -> Size {
+  require at < @count()
+  claim result <= at
+  claim result == 0 or @override(slot, result) is not none
+  claim every between in result + 1..=at { @override(slot, between) is none }
+
+  for wider in reverse 0..=at {
+    if @override(slot, wider) is not none { return wider }
+  }
+
+  0
+}
+
+pub fn Cascade.value(self, slot: Slot, at: Size) -> Int {
+  require at < @count()
+  claim slot.setting.allows(result)
+
+  @override(slot, @source(slot, at)) else slot.default()
+}
+
+pub fn Cascade.value_at_width(self, slot: Slot, width: Size) -> Int {
+  @value(slot, @at_width(width))
+}
+
+// What a breakpoint would have without an override of its own.
+pub fn Cascade.inherited(self, slot: Slot, at: Size) -> Int {
+  require at < @count()
+
+  if at == 0 { slot.default() } else { @value(slot, at - 1) }
+}
+
+// Narrower widths inherit from wider ones until they're overridden.
+pub proof fn inherits_until_overridden(cascade: Cascade, slot: Slot, at: Size) {
+  require at < cascade.count()
+  claim cascade.value(slot, at) == (cascade.override(slot, at) else cascade.inherited(slot, at))
+}
+
+// Whether every breakpoint that's wider than `at` has all the values that it had before.
+spec fn Cascade.keeps_wider(self, before: Cascade, at: Size) -> Bool {
+  every wider in 0..at {
+    every slot: Slot { @value(slot, wider) == before.value(slot, wider) }
+  }
+}
+
+// Whether the breakpoints and their overrides are as they were, apart from this one override.
+spec fn Cascade.keeps_all_but(self, before: Cascade, slot: Slot, at: Size) -> Bool {
+  @count() == before.count() and every place in 0..@count() {
+    @breakpoints[place].max_width == before.breakpoints[place].max_width and every other: Slot {
+      (other == slot and place == at) or @override(other, place) == before.override(other, place)
+    }
+  }
+}
+
+pub fn Cascade.set(edit self, slot: Slot, at: Size, value: Int) {
+  require at < @count() and slot.setting.allows(value)
+  claim @value(slot, at) == value and @source(slot, at) == at
+  claim @keeps_wider(old self, at)
+  claim @keeps_all_but(old self, slot, at)
+
+  @breakpoints[at].overrides[slot] = value
+}
+
+pub fn Cascade.clear(edit self, slot: Slot, at: Size) {
+  require at < @count()
+  claim @override(slot, at) is none and @value(slot, at) == (old self).inherited(slot, at)
+  claim @keeps_wider(old self, at)
+  claim @keeps_all_but(old self, slot, at)
+
+  _ = @breakpoints[at].overrides.swap_remove(slot)
 }

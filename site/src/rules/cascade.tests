@@ -1,3 +1,7 @@
+import ./kinds { Slot }
+
+const gap = Slot { block: 1, kind: :features, setting: :gap }
+
 fn three_widths() -> Cascade {
   var cascade = Cascade("Desktop")
   _ = cascade.add("Phone", 639)
@@ -34,4 +38,30 @@ test "a removed breakpoint's widths go to the next wider one" {
   var cascade = three_widths()
   cascade.remove(1)
   expect [639, 640].map(it => cascade.at_width(it)) == [1, 0]
+}
+
+fn gaps(cascade: Cascade) -> List<Int> {
+  List.filled_by(cascade.count(), at => cascade.value(gap, at))
+}
+
+test "a value flows to narrower breakpoints until one overrides it" {
+  var cascade = three_widths()
+  expect gaps(cascade) == [28, 28, 28]
+  cascade.set(gap, 1, 20)
+  expect gaps(cascade) == [28, 20, 20]
+  expect [0, 1, 2].map(at => cascade.source(gap, at)) == [0, 1, 1]
+  cascade.set(gap, 2, 8)
+  cascade.set(gap, 0, 40)
+  expect gaps(cascade) == [40, 20, 8]
+  cascade.clear(gap, 1)
+  expect gaps(cascade) == [40, 40, 8]
+}
+
+test "a new breakpoint inherits, and a removed one takes its overrides with it" {
+  var cascade = three_widths()
+  cascade.set(gap, 1, 20)
+  expect cascade.add("Small tablet", 800) == 2
+  expect gaps(cascade) == [28, 20, 20, 20]
+  cascade.remove(1)
+  expect gaps(cascade) == [28, 28, 28]
 }
