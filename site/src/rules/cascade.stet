@@ -1,4 +1,5 @@
 // A page's breakpoints, from the widest to the narrowest, and the values that flow down them.
+import json { Json }
 import ./kinds { Slot }
 
 // The preview can be any width from `least_width` to `most_width`.
@@ -34,8 +35,21 @@ pub type Cascade { pub readonly breakpoints: List<Breakpoint> }
     every slot, value in breakpoint.overrides { slot.setting.allows(value) }
   }
 
+pub Cascade is Json
+
 pub fn Cascade.new(widest_name: Str) -> Cascade {
   Cascade { breakpoints: [Breakpoint { name: widest_name, max_width: none }] }
+}
+
+// The breakpoints that a new page starts with.
+pub fn Cascade.usual() -> Cascade {
+  Cascade {
+    breakpoints: [
+      Breakpoint { name: "Desktop", max_width: none },
+      Breakpoint { name: "Tablet", max_width: 1023 },
+      Breakpoint { name: "Phone", max_width: 639 },
+    ],
+  }
 }
 
 pub fn Cascade.count(self) -> Size { @breakpoints.size }
@@ -187,4 +201,11 @@ pub fn Cascade.clear(edit self, slot: Slot, at: Size) {
   claim @keeps_all_but(old self, slot, at)
 
   _ = @breakpoints[at].overrides.swap_remove(slot)
+}
+
+// Gives another block the same overrides for this slot's setting.
+pub fn Cascade.copy_overrides(edit self, slot: Slot, block: Int) {
+  for at in 0..@count() {
+    if @override(slot, at) is some(value) { @set(Slot { ..slot, block }, at, value) }
+  }
 }

@@ -1,0 +1,29 @@
+// A block's content is the same at every width. What can differ is kept in the cascade.
+import ./kinds { Kind, Slot }
+import ./settings { Setting }
+import ./symbols { Symbol }
+
+pub table Tone | label: Str {
+  plain        | "Plain"
+  tinted       | "Tinted"
+  bold         | "Bold"
+  night        | "Dark"
+}
+
+// A feature, a quotation, a number, a plan or a link. Each kind of block uses the parts it needs.
+pub data Item { title: Text, text: Text = "", detail: Text = "", symbol: Symbol = :spark }
+
+pub data Content {
+  heading: Text = "",
+  text: Text = "",
+  button: Text = "",
+  link: Text = "",
+  tone: Tone = :plain,
+  items: List<Item> = [],
+}
+
+pub data Block { key id: Int, kind: Kind, content: Content }
+
+pub fn Block.slot(self, setting: Setting) -> Slot { Slot { block: @id, kind: @kind, setting } }
+
+pub fn Block.slots(self) -> List<Slot> { @kind.settings().map(setting => @slot(setting)) }
