@@ -27,3 +27,6 @@ pub data Block { key id: Int, kind: Kind, content: Content }
 pub fn Block.slot(self, setting: Setting) -> Slot { Slot { block: @id, kind: @kind, setting } }
 
 pub fn Block.slots(self) -> List<Slot> { @kind.settings().map(setting => @slot(setting)) }
+
+// What links and style rules call this block in the exported page.
+pub fn Block.anchor(self) -> Text { "{@kind.name}-{@id}" }

@@ -28,6 +28,7 @@ fn Breakpoint.is_wider_than(self, other: Breakpoint) -> Bool {
 pub type Cascade { pub readonly breakpoints: List<Breakpoint> }
   claim 1 <= @breakpoints.size <= most_breakpoints
   claim @breakpoints[0].max_width is none
+  // allow(slow-guard): There are at most six breakpoints.
   claim every narrow in 0..@breakpoints.size {
     every wide in 0..narrow { @breakpoints[wide].is_wider_than(@breakpoints[narrow]) }
   }

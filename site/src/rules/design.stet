@@ -15,6 +15,7 @@ pub type Design {
 }
   // Overrides are filed under a block's id, so blocks that shared one would change together.
   claim every block in @blocks { block.id < @next_id }
+  // allow(slow-guard): A landing page has a few dozen blocks at most.
   claim every later in 0..@blocks.size {
     every earlier in 0..later { @blocks[earlier].id != @blocks[later].id }
   }
