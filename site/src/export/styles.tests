@@ -1,0 +1,103 @@
+import ../rules/blocks { Content }
+import ../rules/cascade { Edge }
+import ../rules/design { Design }
+import ../rules/kinds { Kind }
+
+fn page_of(kinds: [Kind]) -> Design {
+  var design = Design()
+  for kind in kinds { _ = design.insert(design.blocks.size, kind, Content {}) }
+  design
+}
+
+test "only real differences are written, and a breakpoint with none has no query" {
+  var design = page_of([:invitation])
+  block = copy design.blocks[0]
+  design.cascade.set(block.slot(:padding), 1, 88)
+  design.cascade.set(block.slot(:gutter), 2, 56)
+  design.cascade.set(block.slot(:padding), 2, 40)
+  design.cascade.set(block.slot(:alignment), 2, 2)
+  expect layout_rules(design, :media) == """
+    .invitation-1 \{
+      display: block;
+      padding-block: 88px;
+      padding-inline: 56px;
+      --heading-size: 44px;
+      font-size: 20px;
+      text-align: center;
+    }
+
+    @media (max-width: 639px) \{
+      .invitation-1 \{
+        padding-block: 40px;
+        text-align: right;
+      }
+    }
+    """
+}
+
+expect layout_rules(Design(), :media) == ""
+
+// Reads the text as a browser of this width would, and expects each declaration to change
+// something.
+fn read_back(css: Str, width: Int) -> Map<(Text, Text), Text> {
+  var found = Map<(Text, Text), Text>(), selector = "", applies = true
+  for indented in css.lines() {
+    line = indented.trim()
+    if line.strip_prefix("@media (max-width: ")?.strip_suffix("px) \{")?.to_int() is some(edge) {
+      applies = width <= edge
+    } else if line.strip_suffix(" \{") is some(name) {
+      selector = name
+    } else if applies and line.cut_text(": ") is (property, some(value)) {
+      expect found.get((selector, property)) != value
+      found[(selector, property)] = value
+    }
+  }
+
+  found
+}
+
+// An override takes one of two values, so that it often repeats what it would inherit.
+type Step =
+  | set(slot: u8, at: u8, is_least: Bool)
+  | clear(slot: u8, at: u8)
+  | add(Edge)
+  | remove(at: u8)
+  | move(at: u8, to: Edge)
+
+fn take_step(edit design: Design, step: Step) {
+  (slots, count) = (design.slots(), design.cascade.count())
+  match step {
+    :set(i, at, is_least) => {
+      slot = slots[i % slots.size]
+      design.cascade.set(
+        slot,
+        at % count,
+        if is_least { slot.setting.least } else { slot.setting.most },
+      )
+    }
+    :clear(i, at) => design.cascade.clear(slots[i % slots.size], at % count)
+    :add(edge) => _ = design.cascade.add("New", edge) catch _ {}
+    :remove(at) => if at % count > 0 { design.cascade.remove(at % count) }
+    :move(at, to) => if at % count > 0 { design.cascade.move_edge(at % count, to) }
+  }
+}
+
+test "after any edits, the text gives the design's values on both sides of each edge" (
+  kind: Kind,
+  steps: List<Step>,
+) {
+  var design = page_of([kind, :banner])
+  for step in steps { take_step(edit design, step) }
+  css = layout_rules(design, :media)
+  for breakpoint in design.cascade.breakpoints {
+    edge = breakpoint.max_width else 0
+    for width in edge..=edge + 1 {
+      found = read_back(css, width)
+      expect found.size == design.slots().size
+      for slot in design.slots() {
+        value = slot.setting.css_value(design.cascade.value_at_width(slot, width))
+        expect found.get((".{slot.kind.name}-{slot.block}", slot.setting.property)) == "{value};"
+      }
+    }
+  }
+}
