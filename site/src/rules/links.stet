@@ -1,0 +1,15 @@
+// Turns what someone typed as a link into an address, or none if it isn't safe to publish. People
+// leave the scheme off, and a browser would then look for "example.com" as a file beside the page.
+pub fn address(typed: Str) -> Href? {
+  text = typed.trim()
+  if text.is_empty() { return safe_href("#") }
+  if text.starts_with("#") or text.starts_with("/") or text.has(':') { return safe_href(text) }
+  safe_href(if text.has('@') and not text.has('/') { "mailto:{text}" } else { "https://{text}" })
+}
+
+test "a link gets the scheme that was left off, and can't run a script" {
+  expect address(" example.com/@halo ") == "https://example.com/@halo"
+  expect address("hello@example.com") == "mailto:hello@example.com"
+  expect address("#pricing-6") == "#pricing-6"
+  expect address("javascript:alert(1)") is none
+}
