@@ -1,0 +1,1 @@
+.editor { height: 100dvh }

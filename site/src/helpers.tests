@@ -1,0 +1,7 @@
+import test_tabs { BrowserTab, css }
+
+// How many of the matching elements the browser has put on their first row.
+pub fn columns_of(tab: BrowserTab, selector: Str) -> Int {
+  boxes = tab.bounding_boxes(css(selector))
+  boxes.count(box => box.y == boxes[0].y)
+}

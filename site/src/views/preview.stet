@@ -1,0 +1,42 @@
+// Draws the page in a frame. The frame is a CSS container, and the page is laid out by the same
+// rules that the export has, so the preview shows what those rules really do.
+import browser
+import ../export/elements
+import ../export/styles
+import ../rules/blocks { Block }
+import ../state/project
+import ./element_view { ElementView }
+
+// The first rule undoes the editor's own styles, which an exported page doesn't have.
+live sheet = """
+  :where(.page, .block, .block :not(svg, svg *)) \{ all: revert }
+  .viewport \{ {styles.sheet(project.design, :container)} }
+  """
+
+task apply_sheet {
+  restart on @sheet
+
+  adopted = CSSStyleSheet()
+  adopted.replace_sync(@sheet)
+  document.adopted_style_sheets = [adopted]
+}
+
+pub view Preview(width: Size, zoom: F64) {
+  live at = project.cascade.at_width(width)
+
+  <div class="frame at-{@at}" style.--width="{width}px" style.--zoom={zoom}>
+    <div class="viewport">
+      <div class="scroller" tabindex="0" role="group" aria-label="Preview at {width} pixels">
+        <div class="page">
+          for block in project.design.blocks { <PreviewBlock block={block}/> }
+        </div>
+      </div>
+    </div>
+  </div>
+}
+
+view PreviewBlock(block: Block) {
+  <section class="block {block.kind.name} tone-{block.content.tone.name} {block.kind.name}-{block.id}">
+    <ElementView element={elements.inside(block)}/>
+  </section>
+}

@@ -1,0 +1,25 @@
+// The middle of the editor, where the page is previewed.
+import page
+import ../state/workspace
+import ./breakpoint_bar { BreakpointBar }
+import ./preview { Preview }
+
+// The space that's kept clear beside the preview, both sides together.
+const margins = 56.0
+
+pub view Stage() {
+  var room = 640.0
+
+  task measure {
+    await page.watch_rect("#canvas", box => if box is some(canvas) {
+      @room = max(canvas.width - margins, 100.0)
+    })
+  }
+
+  <main class="stage">
+    <div class="tools"><BreakpointBar/></div>
+    <div id="canvas" class="canvas">
+      <Preview width={workspace.width} zoom={min(1.0, @room / F64(workspace.width))}/>
+    </div>
+  </main>
+}
