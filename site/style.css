@@ -25,3 +25,7 @@
 }
 
 .hint { margin: 0; color: var(--muted-foreground); font-size: 12px; line-height: 1.45 }
+
+/* These have types so that a change of the preview's size can be animated. */
+@property --frame-width { syntax: "<length>"; inherits: true; initial-value: 0px }
+@property --frame-zoom { syntax: "<number>"; inherits: true; initial-value: 1 }

@@ -5,3 +5,8 @@ pub fn columns_of(tab: BrowserTab, selector: Str) -> Int {
   boxes = tab.bounding_boxes(css(selector))
   boxes.count(box => box.y == boxes[0].y)
 }
+
+pub fn enter(tab: BrowserTab, field: Str, text: Str) {
+  tab.type(field, text)
+  tab.press("enter")
+}

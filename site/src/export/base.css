@@ -34,7 +34,8 @@
 .sky { fill: var(--accent); }
 .ring { fill: var(--glow); opacity: 0.3; }
 .sun { fill: var(--paper); }
-.hill { fill: var(--ink); opacity: 0.62; }
+.ridge { fill: color-mix(in srgb, var(--accent) 70%, var(--ink)); }
+.hill { fill: var(--ink); opacity: 0.55; }
 .quotes blockquote { font: italic 1.5em/1.3 var(--heading-font); }
 .quotes blockquote::before { content: "“"; color: var(--highlight); }
 .quotes blockquote::after { content: "”"; color: var(--highlight); }

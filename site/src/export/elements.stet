@@ -100,7 +100,7 @@ fn sunrise() -> Element {
     Shape { class: "ring", path: "M75 250a175 175 0 1 0 350 0 175 175 0 1 0-350 0" },
     Shape { class: "ring", path: "M128 250a122 122 0 1 0 244 0 122 122 0 1 0-244 0" },
     Shape { class: "sun", path: "M175 250a75 75 0 1 0 150 0 75 75 0 1 0-150 0" },
-    Shape { class: "hill", path: "M0 250q80-45 180 15t200-10 120-25v170H0z" },
+    Shape { class: "ridge", path: "M0 250q80-45 180 15t200-10 120-25v170H0z" },
     Shape { class: "hill", path: "M0 325q110-60 240-10t260-25v110H0z" },
     Shape { class: "hill", path: "M0 345q130 40 270 10t230 5v40H0z" },
   ])

@@ -1,7 +1,7 @@
 .frame {
   position: relative;
   flex: none;
-  width: calc(var(--width) * var(--zoom));
+  width: calc(var(--frame-width) * var(--frame-zoom));
   height: 100%;
   overflow: clip;
   border-radius: 8px;
@@ -13,9 +13,9 @@
 .viewport {
   container-type: inline-size;
   position: absolute;
-  width: var(--width);
-  height: calc(100% / var(--zoom));
-  transform: scale(var(--zoom));
+  width: var(--frame-width);
+  height: calc(100% / var(--frame-zoom));
+  transform: scale(var(--frame-zoom));
   transform-origin: 0 0;
 }
 

@@ -21,10 +21,11 @@ task apply_sheet {
   document.adopted_style_sheets = [adopted]
 }
 
-pub view Preview(width: Size, zoom: F64) {
+// Its size on screen comes from the CSS variables --frame-width and --frame-zoom.
+pub view Preview(width: Size) {
   live at = project.cascade.at_width(width)
 
-  <div class="frame at-{@at}" style.--width="{width}px" style.--zoom={zoom}>
+  <div class="frame at-{@at}">
     <div class="viewport">
       <div class="scroller" tabindex="0" role="group" aria-label="Preview at {width} pixels">
         <div class="page">

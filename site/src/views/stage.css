@@ -13,3 +13,5 @@
   overflow: clip;
   background: radial-gradient(var(--border) 1px, transparent 1.5px) center / 16px 16px var(--muted);
 }
+
+.viewing { display: flex; align-items: center; gap: 6px; margin-inline-start: auto }

@@ -1,8 +1,7 @@
 // The middle of the editor, where the page is previewed.
 import page
-import ../state/workspace
 import ./breakpoint_bar { BreakpointBar }
-import ./preview { Preview }
+import ./resizable { ResizablePreview, WidthField }
 
 // The space that's kept clear beside the preview, both sides together.
 const margins = 56.0
@@ -17,9 +16,9 @@ pub view Stage() {
   }
 
   <main class="stage">
-    <div class="tools"><BreakpointBar/></div>
+    <div class="tools"><BreakpointBar/><div class="viewing"><WidthField/></div></div>
     <div id="canvas" class="canvas">
-      <Preview width={workspace.width} zoom={min(1.0, @room / F64(workspace.width))}/>
+      <ResizablePreview room={@room}/>
     </div>
   </main>
 }

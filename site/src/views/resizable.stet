@@ -1,0 +1,78 @@
+// One preview, with an edge to drag, under a ruler that shows where the breakpoints lie.
+import extra/panes/divider { Divider }
+import ../rules/cascade { least_width, most_width }
+import ../state/project
+import ../state/workspace
+import ./preview { Preview }
+
+// How things were when the edge was taken hold of.
+data Grip { width: Size, zoom: F64 }
+
+pub view ResizablePreview(room: F64) {
+  var grip: Grip? = none
+
+  // A preview that zoomed in while it was being narrowed would slide out from under the pointer.
+  live zoom = min(@grip?.zoom else 1.0, room / F64(workspace.width))
+
+  fn follow(distance: Int) {
+    start = @grip else return
+
+    // The preview is centered, so its other edge moves just as far.
+    growth = (F64(distance * 2) / start.zoom).round().to_int_clamped(-most_width, most_width)
+    workspace.set_width(start.width + growth)
+  }
+
+  <div
+    class="rig at-{workspace.at}"
+    class.held={@grip is not none}
+    style.--frame-width="{workspace.width}px"
+    style.--frame-zoom={@zoom}
+  >
+    <Ruler/>
+    <div class="device">
+      <Preview width={workspace.width}/>
+      <Divider
+        class="edge"
+        label="Preview's edge"
+        size={workspace.width}
+        least={least_width}
+        most={most_width}
+        step={5}
+        on.grab={@grip = Grip { width: workspace.width, zoom: @zoom }}
+        on.move={follow(value)}
+        on.release={@grip = none}
+      />
+    </div>
+    <p class="hint scale">
+      "Shown at {(@zoom * 100.0).to_fixed(0)}%. Drag the edge to try any width."
+    </p>
+  </div>
+}
+
+// The breakpoint bar says all this in words, and works by keyboard.
+view Ruler() {
+  <div class="ruler" aria-hidden="true">
+    for at, breakpoint in project.cascade.breakpoints key at {
+      if breakpoint.max_width is some(edge) {
+        <div class="band bounded at-{at}" style.--edge="{edge}px" on.click={workspace.go_to(at)}>
+          "{edge}"
+        </div>
+      } else {
+        <div class="band at-{at}" on.click={workspace.go_to(at)}></div>
+      }
+    }
+    <div class="extent"></div>
+  </div>
+}
+
+pub view WidthField() {
+  <span class="input width-field">
+    <input
+      aria-label="Preview width"
+      inputmode="numeric"
+      value={Int(workspace.width)}
+      on.change={workspace.set_width(value)}
+    />
+    "px"
+  </span>
+}
