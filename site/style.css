@@ -29,3 +29,6 @@
 /* These have types so that a change of the preview's size can be animated. */
 @property --frame-width { syntax: "<length>"; inherits: true; initial-value: 0px }
 @property --frame-zoom { syntax: "<number>"; inherits: true; initial-value: 1 }
+
+.choices { display: flex; width: 100% }
+.choices button { flex: 1; min-height: 26px; padding: 0 4px; font-size: 12.5px }

@@ -10,3 +10,12 @@ pub fn enter(tab: BrowserTab, field: Str, text: Str) {
   tab.type(field, text)
   tab.press("enter")
 }
+
+// A setting's value at each breakpoint, as the inspector shows them.
+pub fn stream_of(tab: BrowserTab, setting: Str) -> List<Text> {
+  tab.texts(css("#setting-{setting} .reach"))
+}
+
+pub fn origin_of(tab: BrowserTab, setting: Str) -> Text {
+  tab.texts(css("#setting-{setting} .origin")).join("")
+}

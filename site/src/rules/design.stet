@@ -67,3 +67,9 @@ pub fn Design.set_content(edit self, id: Int, take content: Content) {
   position = @position(id) else return
   @blocks[position].content = content
 }
+
+// What the editor calls a block, such as "Banner", or "Banner 2" for one that was added later.
+pub fn Design.name_of(self, block: Block) -> Text {
+  older = @blocks.count(other => other.kind == block.kind and other.id < block.id)
+  if older == 0 { block.kind.label } else { "{block.kind.label} {older + 1}" }
+}

@@ -54,3 +54,8 @@ claim every kind: Kind {
 pub data Slot { block: Int, kind: Kind, setting: Setting }
 
 pub fn Slot.default(self) -> Int { default_value(@kind, @setting) }
+
+// The largest value that's worth offering. A banner has only its words and its picture to arrange.
+pub fn Slot.most(self) -> Int {
+  if @kind == :banner and @setting == :columns { 2 } else { @setting.most }
+}

@@ -8,6 +8,13 @@ pub var width: Size = 1280
 // Edits go to the breakpoint that the preview's width belongs to, so the two can't disagree.
 pub live at = project.cascade.at_width(@width)
 
+pub live breakpoint_name = project.cascade.breakpoints[@at].name
+
+var selected_id = project.design.blocks.first_where(block => block.kind == :banner)?.id
+pub live selected = project.design.blocks.first_where(block => block.id == @selected_id)
+
+pub fn select(id: Int) { @selected_id = id }
+
 pub fn set_width(wanted: Int) { @width = wanted.clamp(least_width, most_width) }
 
 pub fn go_to(breakpoint: Size) {

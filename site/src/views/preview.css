@@ -21,3 +21,18 @@
 
 /* The scroll bar is inside the container, since a media query counts it in the width too. */
 .scroller { height: 100%; overflow: hidden auto; scrollbar-width: thin; color-scheme: light }
+
+/* The editor's marks are measured in `--dot`, so that they keep their size at any zoom. */
+.slot { position: relative; cursor: pointer; --dot: calc(1px / var(--frame-zoom)) }
+.slot::after { content: ""; position: absolute; inset: 0; pointer-events: none }
+.slot:hover::after { border: calc(2 * var(--dot)) dashed var(--hue) }
+.slot.selected::after { border: calc(2 * var(--dot)) solid var(--hue) }
+.tag, .absent { font: 600 calc(11px / var(--frame-zoom)) / 1.7 var(--font-sans) }
+.tag { position: absolute; top: 0; left: 0; padding-inline: 0.7em; border-radius: 0 0 0.5em; background: var(--hue); color: white }
+
+.absent {
+  padding: 0.6em;
+  background: repeating-linear-gradient(-45deg, #f4f4f7 0 0.6em, #e7e7ee 0 1.2em);
+  color: #50505e;
+  text-align: center;
+}

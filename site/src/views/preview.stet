@@ -4,7 +4,9 @@ import browser
 import ../export/elements
 import ../export/styles
 import ../rules/blocks { Block }
+import ../state/overrides
 import ../state/project
+import ../state/workspace
 import ./element_view { ElementView }
 
 // The first rule undoes the editor's own styles, which an exported page doesn't have.
@@ -29,14 +31,32 @@ pub view Preview(width: Size) {
     <div class="viewport">
       <div class="scroller" tabindex="0" role="group" aria-label="Preview at {width} pixels">
         <div class="page">
-          for block in project.design.blocks { <PreviewBlock block={block}/> }
+          for block in project.design.blocks { <PreviewBlock block={block} at={@at}/> }
         </div>
       </div>
     </div>
   </div>
 }
 
-view PreviewBlock(block: Block) {
+view PreviewBlock(block: Block, at: Size) {
+  live name = project.design.name_of(block)
+  live is_selected = workspace.selected?.id == block.id
+
+  <div
+    class="slot slot-{block.id}"
+    class.selected={@is_selected}
+    on.click={workspace.select(block.id)}
+  >
+    <Section block={block}/>
+    if overrides.is_hidden(block, at) {
+      <div class="absent">"{@name} · hidden on {project.cascade.breakpoints[at].name}"</div>
+    } else if @is_selected {
+      <span class="tag">{@name}</span>
+    }
+  </div>
+}
+
+view Section(block: Block) {
   <section class="block {block.kind.name} tone-{block.content.tone.name} {block.kind.name}-{block.id}">
     <ElementView element={elements.inside(block)}/>
   </section>

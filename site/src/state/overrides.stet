@@ -1,0 +1,25 @@
+// Changes to a block's layout, at the breakpoint that's being previewed.
+import ../rules/blocks { Block }
+import ../rules/kinds { Slot }
+import ../rules/settings
+import ./project
+import ./workspace
+
+pub fn set(slot: Slot, wanted: Int) {
+  value = wanted.clamp(slot.setting.least, slot.most())
+  project.change(it => it.cascade.set(slot, workspace.at, value))
+}
+
+pub fn clear(slots: [Slot]) {
+  project.change(it => {
+    for slot in slots { it.cascade.clear(slot, workspace.at) }
+  })
+}
+
+pub fn count(block: Block, at: Size) -> Int {
+  block.slots().count(slot => project.cascade.override(slot, at) is not none)
+}
+
+pub fn is_hidden(block: Block, at: Size) -> Bool {
+  project.cascade.value(block.slot(:visibility), at) == settings.hidden
+}

@@ -1,0 +1,45 @@
+// The panel for the selected block.
+import ../rules/blocks { Block }
+import ../state/overrides
+import ../state/project
+import ../state/workspace
+import ./breakpoint_bar { DeviceIcon }
+import ./setting_row { SettingRow }
+
+pub view Inspector() {
+  <aside class="inspector" aria-label="Inspector">
+    if workspace.selected is some(block) {
+      <header><h2>{project.design.name_of(block)}</h2></header>
+      <LayoutPanel block={block} key={block.id}/>
+    } else {
+      <p class="empty">"Click a block in the preview to change it."</p>
+    }
+  </aside>
+}
+
+view LayoutPanel(block: Block) {
+  live count = overrides.count(block, workspace.at)
+
+  <div class="scope at-{workspace.at}">
+    <div class="place">
+      <DeviceIcon at={workspace.at}/>
+      <b>"Editing {workspace.breakpoint_name}"</b>
+      if @count > 0 {
+        <button class="link" on.click={overrides.clear(block.slots())}>
+          "Clear {@count.with_noun("override", "overrides")}"
+        </button>
+      }
+    </div>
+    <p class="hint">
+      {reach_of_edits(workspace.at == 0, workspace.at == project.cascade.count() - 1)}
+    </p>
+  </div>
+  for slot in block.slots() key slot.setting { <SettingRow slot={slot}/> }
+}
+
+table reach_of_edits(is_widest: Bool, is_narrowest: Bool) -> Str {
+  true  | true  => "Changes apply to every width."
+  true  | false => "Changes flow to narrower widths, until one of those overrides them."
+  false | false => "Changes flow to narrower widths until they're overridden, and never to wider ones."
+  false | true  => "Changes stay here. Whatever you leave alone is inherited from wider widths."
+}

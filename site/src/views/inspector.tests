@@ -1,0 +1,79 @@
+import test_tabs { css, open_tab }
+import ../helpers { columns_of, enter, origin_of, stream_of }
+
+with test_tabs
+
+test "an edit flows to narrower widths only, and clearing it restores what's inherited" {
+  tab = open_tab("/")
+  tab.click(css(".pricing"))
+  expect origin_of(tab, "columns") == "Default" and stream_of(tab, "columns") == ["3", "3", "1"]
+  tab.click("Edit Tablet")
+  expect origin_of(tab, "columns") == "From Desktop"
+  tab.click("Columns: 2")
+  expect origin_of(tab, "columns") == "Set here" and stream_of(tab, "columns") == ["3", "2", "1"]
+  tab.click("Columns on Phone: 1")
+  expect tab.attribute("Clear Columns", "data-tip") == "Clear, and go back to 2"
+  tab.click("Clear Columns")
+  expect origin_of(tab, "columns") == "From Tablet" and columns_of(tab, ".pricing .tile") == 2
+  expect tab.texts(css("#setting-columns .reach.at-1")) == ["2", "2"]
+  tab.click("Edit Desktop")
+  expect columns_of(tab, ".pricing .tile") == 3
+}
+
+test "a repeat is pointed out, and holds its value when the wider one changes" {
+  tab = open_tab("/")
+  tab.click("Edit Tablet")
+  tab.click("Alignment: Left")
+  expect origin_of(tab, "alignment") == "Repeats Desktop"
+  tab.click("Edit Desktop")
+  tab.click("Alignment: Right")
+  expect stream_of(tab, "alignment") == ["Right", "Left", "Center"]
+}
+
+test "a hidden block leaves a strip to select it by, and can be shown again further down" {
+  tab = open_tab("/")
+  tab.click("Edit Tablet")
+  tab.click("Visibility: Hidden")
+  tab.click("Edit Phone")
+  expect tab.texts(css(".absent")) == ["Banner · hidden on Phone", "Numbers · hidden on Phone"]
+  expect not tab.is_visible(css(".banner"))
+  tab.click(css(".features"))
+  tab.click(css(".absent", showing: "Banner"))
+  tab.click("Visibility: Shown")
+  expect tab.is_visible(css(".banner"))
+  expect stream_of(tab, "visibility") == ["Shown", "Hidden", "Shown"]
+}
+
+test "a number that's still being typed goes to the breakpoint where it was typed" {
+  tab = open_tab("/")
+  tab.click("Edit Phone")
+  tab.type("Gap in pixels", "10")
+  tab.click("Edit Desktop")
+  expect stream_of(tab, "gap") == ["64px", "32px", "10px"]
+  enter(tab, "Gap in pixels", "5000")
+  expect stream_of(tab, "gap") == ["120px", "32px", "10px"]
+}
+
+test "all of a block's overrides at one breakpoint can be cleared together" {
+  tab = open_tab("/")
+  tab.click("Edit Tablet")
+  tab.click("Clear 4 overrides")
+  expect tab.texts(css(".origin")) == List.filled(10, "From Desktop")
+  expect stream_of(tab, "gutter") == ["56px", "56px", "20px"]
+}
+
+test "the banner is drawn with the spacing and the order that were set" {
+  tab = open_tab("/")
+  tab.click("Edit Phone")
+  tab.type("Top and bottom", "30")
+  tab.type("Sides", "12")
+  tab.type("Gap", "44")
+  tab.click("Order: Picture first")
+  [banner, picture, words] = [".banner", ".banner .picture", ".banner .intro"].map(
+    it => tab.bounding_box(css(it))
+  ) else panic("there are three")
+  expect (picture.x - banner.x, picture.y - banner.y) == (12.0, 30.0)
+  expect words.y - picture.y - picture.height == 44.0
+  tab.click("Picture: Hidden")
+  expect not tab.is_visible(css(".banner .picture"))
+}

@@ -1,0 +1,108 @@
+// One setting in the inspector: its control, where its value came from, and how it flows.
+import icons { Icon }
+import ../rules/kinds { Slot }
+import ../rules/origins
+import ../state/overrides
+import ../state/project
+import ../state/workspace
+import ./breakpoint_bar { DeviceIcon }
+
+pub view SettingRow(slot: Slot) {
+  live current = project.cascade.value(slot, workspace.at)
+  live source = project.cascade.source(slot, workspace.at)
+  live origin = origins.of(project.cascade, slot, workspace.at)
+
+  <div
+    class="setting at-{@source}"
+    id="setting-{slot.setting.name}"
+    role="group"
+    aria-label="{slot.setting.label} setting"
+    tabindex="-1"
+  >
+    <div class="title">
+      <b>{slot.setting.label}</b>
+      <span class="origin" class.own={@origin is :own} class.default={@origin is :default}>
+        {@origin.describe(project.cascade)}
+      </span>
+      if @origin is :own | :repeated(_) { <ClearButton slot={slot}/> }
+    </div>
+    if slot.setting.measure == :pixels {
+      <Slider slot={slot} current={@current} key={workspace.at}/>
+    } else {
+      <Choices slot={slot} current={@current}/>
+    }
+    <Stream slot={slot}/>
+    if @origin is :repeated(_) {
+      <p class="hint">"This override changes nothing for now, so the export leaves it out."</p>
+    }
+  </div>
+}
+
+view ClearButton(slot: Slot) {
+  live inherited = project.cascade.inherited(slot, workspace.at)
+
+  <button
+    class="ghost icon small clear"
+    aria-label="Clear {slot.setting.label}"
+    data-tip="Clear, and go back to {slot.setting.describe(@inherited)}"
+    on.click={overrides.clear([slot])}
+  >
+    <Icon name={icons.rotate_ccw}/>
+  </button>
+}
+
+view Slider(slot: Slot, current: Int) {
+  <div class="slider">
+    <input
+      type="range"
+      aria-label={slot.setting.label}
+      min={slot.setting.least}
+      max={slot.most()}
+      value={current}
+      on.input={overrides.set(slot, value)}
+    />
+    <input
+      class="amount"
+      inputmode="numeric"
+      aria-label="{slot.setting.label} in pixels"
+      value={current}
+      on.change={overrides.set(slot, value)}
+    />
+  </div>
+}
+
+view Choices(slot: Slot, current: Int) {
+  <div class="segmented choices">
+    for choice in slot.setting.least..=slot.most() {
+      <button
+        aria-label="{slot.setting.label}: {slot.setting.describe(choice)}"
+        aria-pressed={choice == current}
+        on.click={overrides.set(slot, choice)}
+      >
+        {slot.setting.describe(choice)}
+      </button>
+    }
+  </div>
+}
+
+// The value at every breakpoint, each in the color of the one that it came from.
+view Stream(slot: Slot) {
+  <div class="stream">
+    for at, breakpoint in project.cascade.breakpoints key at {
+      source = project.cascade.source(slot, at)
+      text = slot.setting.describe(project.cascade.value(slot, at))
+      origin = origins.of(project.cascade, slot, at).describe(project.cascade)
+      <button
+        class="plain reach at-{source}"
+        class.inherited={source != at}
+        tabindex="-1"
+        aria-label="{slot.setting.label} on {breakpoint.name}: {text}"
+        aria-current={at == workspace.at}
+        data-tip="{breakpoint.name} · {origin}"
+        on.click={workspace.go_to(at)}
+      >
+        <DeviceIcon at={at}/><span>{text}</span>
+      </button>
+    }
+  </div>
+}
