@@ -1,1 +1,1 @@
-.editor { height: 100dvh }
+.editor { display: grid; grid-template: auto minmax(0, 1fr) / minmax(0, 1fr); height: 100dvh }

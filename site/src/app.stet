@@ -1,7 +1,9 @@
 import extra/panes { Pane, Panes }
 import widgets/tooltips
+import ./state/project
 import ./views/inspector { Inspector }
 import ./views/stage { Stage }
+import ./views/top_bar { TopBar }
 
 const layout = [
   Pane { label: "Preview", least: 400 },
@@ -9,7 +11,8 @@ const layout = [
 ]
 
 view Page() {
-  <div class="editor">
+  <div class="editor" on.change={project.end_gesture()}>
+    <TopBar/>
     <Panes panes={layout}>
       view pane(index) {
         if index == 0 { <Stage/> } else { <Inspector/> }

@@ -10,6 +10,12 @@ pub fn set(slot: Slot, wanted: Int) {
   project.change(it => it.cascade.set(slot, workspace.at, value))
 }
 
+// However far a slider goes before it's let go, one Undo takes it back.
+pub fn slide(slot: Slot, value: Int) {
+  gesture = "{slot.setting.name} of {slot.block} at {workspace.at}"
+  project.change(it => it.cascade.set(slot, workspace.at, value), gesture: gesture)
+}
+
 pub fn clear(slots: [Slot]) {
   project.change(it => {
     for slot in slots { it.cascade.clear(slot, workspace.at) }

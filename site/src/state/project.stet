@@ -1,12 +1,60 @@
-// The design that's being edited.
+// The design that's being edited. Every change is saved at once, and can be undone.
+import storage
+import extra/undo { History }
 import ../rules/design { Design }
 import ../rules/sample
 
-pub var design = sample.page()
-pub live cascade = @design.cascade
+var history = History<Design>.new(max_steps: 200)
 
-pub fn change(make_change: fn(edit Design)) {
-  var next = @design
-  make_change(edit next)
-  @design = next
+// The slider or the field whose changes are being gathered into one step of the history.
+var open_gesture: Text? = none
+
+// Undoing past another tab's change would erase that tab's work.
+live saved = storage.slot("design", sample.page(), on.outside_change: forget_history())
+
+pub live design = @saved.value
+pub live cascade = @design.cascade
+pub live can_undo = @history.can_undo()
+pub live can_redo = @history.can_redo()
+pub live is_unsaved = @saved.has_failed
+pub live is_unreadable = @saved.is_unreadable
+
+// Changes that name the same `gesture` are undone together, until `end_gesture` is called.
+pub fn change<R>(make_change: fn(edit Design) -> R, gesture: Text? = none) -> R {
+  var next = copy @design
+  outcome = make_change(edit next)
+  if next != @design {
+    if gesture is none or gesture != @open_gesture { @history.record(@design) }
+    @open_gesture = gesture
+    @saved.set(next)
+  }
+
+  outcome
+}
+
+pub fn end_gesture() { @open_gesture = none }
+
+pub fn step_back() {
+  var earlier = copy @design
+  if @history.undo(edit earlier) { @saved.set(earlier) }
+  end_gesture()
+}
+
+pub fn step_forward() {
+  var later = copy @design
+  if @history.redo(edit later) { @saved.set(later) }
+  end_gesture()
+}
+
+// A tab that was asleep has missed what the others saved, and would save over it.
+task catch_up {
+  loop {
+    await Window.wait_for(["focus", "pageshow", "pointerdown", "keydown"])
+    @saved.read_again()
+  }
+}
+
+fn forget_history() {
+  @history.clear()
+  end_gesture()
 }

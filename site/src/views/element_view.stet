@@ -1,6 +1,5 @@
 import ../export/elements { Element }
 
-// Links have no address here, so that a click stays in the editor.
 pub view ElementView(element: Element) {
   match element {
     :group(class, children) => <div class={class}>
@@ -14,6 +13,7 @@ pub view ElementView(element: Element) {
     :list(lines) => <ul>
       for i, line in lines key i { <li>{line}</li> }
     </ul>
+    // allow(a11y): A link has no address here, so that a click on it stays in the editor.
     :link(class, text, _) => <a class={class}>{text}</a>
     :drawing(class, view_box, shapes) => <svg class={class} viewBox={view_box} aria-hidden="true">
       for i, shape in shapes key i { <path class={shape.class} d={shape.path}/> }

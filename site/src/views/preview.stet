@@ -43,6 +43,7 @@ view PreviewBlock(block: Block, at: Size) {
   live is_selected = workspace.selected?.id == block.id
 
   <div
+    role="presentation"
     class="slot slot-{block.id}"
     class.selected={@is_selected}
     on.click={workspace.select(block.id)}

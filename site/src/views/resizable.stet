@@ -54,11 +54,16 @@ view Ruler() {
   <div class="ruler" aria-hidden="true">
     for at, breakpoint in project.cascade.breakpoints key at {
       if breakpoint.max_width is some(edge) {
-        <div class="band bounded at-{at}" style.--edge="{edge}px" on.click={workspace.go_to(at)}>
+        <div
+          role="presentation"
+          class="band bounded at-{at}"
+          style.--edge="{edge}px"
+          on.click={workspace.go_to(at)}
+        >
           "{edge}"
         </div>
       } else {
-        <div class="band at-{at}" on.click={workspace.go_to(at)}></div>
+        <div role="presentation" class="band at-{at}" on.click={workspace.go_to(at)}></div>
       }
     }
     <div class="extent"></div>
@@ -73,6 +78,6 @@ pub view WidthField() {
       value={Int(workspace.width)}
       on.change={workspace.set_width(value)}
     />
-    "px"
+    <span class="hint">"px"</span>
   </span>
 }

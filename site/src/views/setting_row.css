@@ -18,7 +18,7 @@
 .origin.own { background: var(--hue); color: var(--background) }
 .origin.default { background: var(--muted); color: var(--muted-foreground) }
 
-.slider { display: grid; grid-template-columns: 1fr 52px; align-items: center; gap: 10px; --primary: var(--hue) }
+.slider { display: grid; grid-template-columns: 1fr 52px; align-items: center; gap: 10px; --primary: var(--hue); --primary-text: var(--hue); --ring: var(--hue) }
 .slider input { min-width: 0; min-height: 28px; accent-color: var(--hue) }
 .amount { height: 28px; padding: 0 8px; text-align: end; font-variant-numeric: tabular-nums }
 

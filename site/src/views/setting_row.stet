@@ -59,7 +59,7 @@ view Slider(slot: Slot, current: Int) {
       min={slot.setting.least}
       max={slot.most()}
       value={current}
-      on.input={overrides.set(slot, value)}
+      on.input={overrides.slide(slot, value)}
     />
     <input
       class="amount"

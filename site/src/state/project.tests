@@ -1,0 +1,50 @@
+import test_tabs { css, open_blank_tab, open_tab }
+import ../helpers { stream_of }
+
+with test_tabs
+
+test "a whole slide is one step to undo, and the next slide is another" {
+  tab = open_tab("/")
+  expect tab.is_disabled("Undo")
+  tab.point_at("Gap", 60.0, 14.0)
+  tab.pointer_down()
+  for x in [30.0, -50.0] { tab.point_at("Gap", x, 14.0) }
+  tab.pointer_up()
+  tab.type("Gap", "100")
+  tab.click("Undo")
+  expect tab.value("Gap") == "0"
+  tab.click("Undo")
+  expect tab.value("Gap") == "64" and tab.is_disabled("Undo")
+  tab.click("Redo")
+  tab.reload()
+  expect stream_of(tab, "gap") == ["0px", "32px", "32px"]
+}
+
+test "two tabs build on each other's work, and neither can undo the other's" {
+  (first, second) = (open_tab("/"), open_tab("/"))
+  second.click("Edit Phone")
+  first.type("Gap", "100")
+  second.type("Gap", "5")
+  expect stream_of(first, "gap") == ["100px", "32px", "5px"] and first.is_disabled("Undo")
+}
+
+test "a tab that missed another's save doesn't save over it" {
+  tab = open_tab("/")
+  tab.type("Gap", "100")
+  text = tab.stored(:local, "design") else panic("nothing was saved")
+  tab.store(:local, "design", text.replace("Real birdsong", "Real waves"), is_heard: false)
+  tab.click("Columns: 1")
+  tab.reload()
+  expect tab.is_visible("Real waves") and stream_of(tab, "columns") == ["1", "1", "1"]
+}
+
+test "the page says when it couldn't read or save the design" {
+  tab = open_blank_tab()
+  tab.store(:local, "design", "damaged")
+  tab.visit("/")
+  expect tab.has_text(css(".top-bar"), "couldn't be read")
+  tab.set_storage_full(true)
+  tab.type("Gap", "100")
+  tab.click("Edit Tablet")
+  expect tab.is_visible("Not saved") and stream_of(tab, "gap") == ["100px", "32px", "32px"]
+}

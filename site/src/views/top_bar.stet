@@ -1,0 +1,39 @@
+import icons
+import ../state/project
+import ./icon_button { IconButton }
+
+pub view TopBar() {
+  <header class="top-bar">
+    <img src="/icon.svg" alt="" width="22" height="22"/>
+    <b class="wide-only">"Downstream"</b>
+    <SaveStatus/>
+    <div class="buttons">
+      <IconButton
+        label="Undo"
+        icon={icons.undo_2}
+        disabled={not project.can_undo}
+        on.click={project.step_back()}
+      />
+      <IconButton
+        label="Redo"
+        icon={icons.redo_2}
+        disabled={not project.can_redo}
+        on.click={project.step_forward()}
+      />
+    </div>
+  </header>
+}
+
+view SaveStatus() {
+  if project.is_unsaved {
+    <span class="badge danger">"Not saved"</span>
+  } else if project.is_unreadable {
+    <span class="hint" role="alert">
+      "Your saved page couldn't be read, so this is the sample."
+    </span>
+  } else {
+    <span class="hint wide-only">
+      "Design wide, and adjust on the way down. Your work is saved in this browser."
+    </span>
+  }
+}
