@@ -1,11 +1,14 @@
 import extra/panes { Pane, Panes }
+import widgets/toasts
 import widgets/tooltips
 import ./state/project
 import ./views/inspector { Inspector }
+import ./views/sidebar { Sidebar }
 import ./views/stage { Stage }
 import ./views/top_bar { TopBar }
 
 const layout = [
+  Pane { label: "Page", size: 232, least: 212, most: 400, collapses: true },
   Pane { label: "Preview", least: 400 },
   Pane { label: "Inspector", size: 328, least: 280, most: 520 },
 ]
@@ -15,9 +18,14 @@ view Page() {
     <TopBar/>
     <Panes panes={layout}>
       view pane(index) {
-        if index == 0 { <Stage/> } else { <Inspector/> }
+        match index {
+          0 => <Sidebar/>
+          1 => <Stage/>
+          else => <Inspector/>
+        }
       }
     </Panes>
+    <toasts.ToastList/>
     <tooltips.Tooltips/>
   </div>
 }

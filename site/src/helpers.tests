@@ -19,3 +19,5 @@ pub fn stream_of(tab: BrowserTab, setting: Str) -> List<Text> {
 pub fn origin_of(tab: BrowserTab, setting: Str) -> Text {
   tab.texts(css("#setting-{setting} .origin")).join("")
 }
+
+pub fn outline_of(tab: BrowserTab) -> List<Text> { tab.texts(css(".block-name")) }

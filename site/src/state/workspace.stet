@@ -1,4 +1,5 @@
 // What the person is looking at, which isn't part of the design.
+import browser
 import ../rules/cascade { least_width, most_width }
 import ../rules/widths
 import ./project
@@ -14,6 +15,15 @@ var selected_id = project.design.blocks.first_where(block => block.kind == :bann
 pub live selected = project.design.blocks.first_where(block => block.id == @selected_id)
 
 pub fn select(id: Int) { @selected_id = id }
+
+// Selects a block, and scrolls every preview to it.
+pub action go_to_block(id: Int) {
+  restart if running
+
+  select(id)
+  await next_draw()
+  for drawn in document.query_selector_all(".slot-{id}") { drawn.scroll_into_view(block: :nearest) }
+}
 
 pub fn set_width(wanted: Int) { @width = wanted.clamp(least_width, most_width) }
 

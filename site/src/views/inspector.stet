@@ -1,15 +1,30 @@
 // The panel for the selected block.
+import icons
 import ../rules/blocks { Block }
+import ../state/arranging
 import ../state/overrides
 import ../state/project
 import ../state/workspace
 import ./breakpoint_bar { DeviceIcon }
+import ./icon_button { IconButton }
 import ./setting_row { SettingRow }
 
 pub view Inspector() {
   <aside class="inspector" aria-label="Inspector">
     if workspace.selected is some(block) {
-      <header><h2>{project.design.name_of(block)}</h2></header>
+      <header>
+        <h2>{project.design.name_of(block)}</h2>
+        <IconButton
+          label="Duplicate"
+          icon={icons.copy_icon}
+          on.click={arranging.duplicate_selected()}
+        />
+        <IconButton
+          label="Delete from every width"
+          icon={icons.trash_2}
+          on.click={arranging.delete_selected()}
+        />
+      </header>
       <LayoutPanel block={block} key={block.id}/>
     } else {
       <p class="empty">"Click a block in the preview to change it."</p>

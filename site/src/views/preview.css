@@ -36,3 +36,5 @@
   color: #50505e;
   text-align: center;
 }
+
+.blank { margin: 0; padding: 8em 2em; color: #50505e; font: calc(15px / var(--frame-zoom)) / 1.5 var(--font-sans); text-align: center }

@@ -30,6 +30,9 @@ pub view Preview(width: Size) {
   <div class="frame at-{@at}">
     <div class="viewport">
       <div class="scroller" tabindex="0" role="group" aria-label="Preview at {width} pixels">
+        if project.design.blocks.is_empty() {
+          <p class="blank">"This page is empty. Drop in a banner to begin."</p>
+        }
         <div class="page">
           for block in project.design.blocks { <PreviewBlock block={block} at={@at}/> }
         </div>

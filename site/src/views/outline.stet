@@ -1,0 +1,50 @@
+// The page's blocks in order, to select or to drag into another order.
+import icons { Icon }
+import extra/sortable { Sortable }
+import ../rules/blocks { Block }
+import ../state/arranging
+import ../state/overrides
+import ../state/project
+import ../state/workspace
+
+pub view Outline() {
+  if project.design.blocks.is_empty() { <p class="hint">"There are no blocks yet."</p> }
+  <Sortable
+    class="outline"
+    items={project.design.blocks}
+    id={block => block.id}
+    name={block => project.design.name_of(block)}
+    label="Blocks"
+    on.move={arranging.move(value.id, value.to.index)}
+  >
+    view row(block) { <Entry block={block}/> }
+  </Sortable>
+}
+
+view Entry(block: Block) {
+  live name = project.design.name_of(block)
+
+  <button
+    class="plain entry"
+    aria-label="Select {@name}"
+    aria-current={workspace.selected?.id == block.id}
+    on.click={workspace.go_to_block(block.id)}
+  >
+    <span class="block-name">{@name}</span>
+    for at, breakpoint in project.cascade.breakpoints key at {
+      count = overrides.count(block, at)
+      if overrides.is_hidden(block, at) {
+        <span class="mark at-{at}" data-tip="Hidden on {breakpoint.name}">
+          <Icon name={icons.eye_off}/>
+        </span>
+      } else if count > 0 {
+        <span
+          class="mark at-{at}"
+          data-tip="{count.with_noun("override", "overrides")} on {breakpoint.name}"
+        >
+          "{count}"
+        </span>
+      }
+    }
+  </button>
+}

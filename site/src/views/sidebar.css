@@ -1,0 +1,3 @@
+.sidebar { position: relative; height: 100%; overflow-y: auto }
+section { display: grid; grid-template-columns: minmax(0, 1fr); gap: 8px; padding: 12px 14px }
+section + section { border-top: 1px solid var(--border) }

@@ -1,0 +1,9 @@
+import ./library { Library }
+import ./outline { Outline }
+
+pub view Sidebar() {
+  <aside class="sidebar" aria-label="Page">
+    <section><h2 class="caption">"Drop in a block"</h2><Library/></section>
+    <section><h2 class="caption">"On the page"</h2><Outline/></section>
+  </aside>
+}
