@@ -1,6 +1,7 @@
 // The kinds of block that can be added to the page.
 import ../rules/kinds { Kind }
 import ../state/arranging
+import ../state/dropping
 
 // A kind's thumbnail, as its solid shapes and its lines of text.
 table sketch(kind: Kind) -> (Literal, Literal) {
@@ -15,13 +16,18 @@ table sketch(kind: Kind) -> (Literal, Literal) {
 }
 
 pub view Library() {
-  <div class="library">
+  <div class="library" on.touchmove={if dropping.carried is not none { event.prevent_default() }}>
     for kind in Kind.all {
-      <button class="plain kind" aria-label="Add {kind.label}" on.click={arranging.add(kind)}>
+      <button class="plain kind" aria-label="Add {kind.label}" on.click={if event.click_count == 0 or not dropping.was_press_dragged { arranging.add(kind) }} on.pointerdown={dropping.begin(kind, event.handle)}>
         <Thumbnail kind={kind}/>
       </button>
     }
   </div>
+  if dropping.carried is some(kind) {
+    <div class="kind carried" popover="manual" open style.left="{dropping.pointer.x}px" style.top="{dropping.pointer.y}px">
+      <Thumbnail kind={kind}/>
+    </div>
+  }
 }
 
 view Thumbnail(kind: Kind) {

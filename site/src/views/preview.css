@@ -38,3 +38,6 @@
 }
 
 .blank { margin: 0; padding: 8em 2em; color: #50505e; font: calc(15px / var(--frame-zoom)) / 1.5 var(--font-sans); text-align: center }
+
+/* It takes no room, so that the blocks don't move while one is being aimed between them. */
+.drop-line { position: relative; z-index: 1; height: 12px; margin-block: -6px; background: var(--hue); box-shadow: 0 0 0 3px white, 0 0 32px var(--hue) }

@@ -4,6 +4,7 @@ import browser
 import ../export/elements
 import ../export/styles
 import ../rules/blocks { Block }
+import ../state/dropping
 import ../state/overrides
 import ../state/project
 import ../state/workspace
@@ -34,11 +35,19 @@ pub view Preview(width: Size) {
           <p class="blank">"This page is empty. Drop in a banner to begin."</p>
         }
         <div class="page">
-          for block in project.design.blocks { <PreviewBlock block={block} at={@at}/> }
+          <DropLine position={0}/>
+          for position, block in project.design.blocks {
+            <PreviewBlock block={block} at={@at}/>
+            <DropLine position={position + 1}/>
+          }
         </div>
       </div>
     </div>
   </div>
+}
+
+view DropLine(position: Size) {
+  if dropping.position == position { <div class="drop-line"></div> }
 }
 
 view PreviewBlock(block: Block, at: Size) {

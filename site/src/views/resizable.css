@@ -51,5 +51,5 @@
 .edge:is(:hover, .dragging)::after { box-shadow: 0 0 0 4px color-mix(in srgb, var(--hue) 25%, transparent) }
 .edge:focus-visible::after { outline: 2px solid var(--ring); outline-offset: 2px }
 
-.width-field { width: 80px }
+.width-field { width: 80px; padding-inline-end: 8px }
 .width-field input { min-width: 0; font-variant-numeric: tabular-nums }
