@@ -1,3 +1,5 @@
+import ./blocks { Block }
+
 // Turns what someone typed as a link into an address, or none if it isn't safe to publish. People
 // leave the scheme off, and a browser would then look for "example.com" as a file beside the page.
 pub fn address(typed: Str) -> Href? {
@@ -5,6 +7,15 @@ pub fn address(typed: Str) -> Href? {
   if text.is_empty() { return safe_href("#") }
   if text.starts_with("#") or text.starts_with("/") or text.has(':') { return safe_href(text) }
   safe_href(if text.has('@') and not text.has('/') { "mailto:{text}" } else { "https://{text}" })
+}
+
+// Why a link wouldn't work on a page that has these blocks.
+pub fn problem(typed: Str, page: [Block]) -> Text? {
+  text = typed.trim()
+  if text.is_empty() or text == "#" { return "This doesn't lead anywhere yet." }
+  if address(text) is none { return "This isn't a web, mail or phone link, so it won't be exported." }
+  anchor = try text.strip_prefix("#")
+  if page.any(block => block.anchor() == anchor) { none } else { "There's no such block on the page." }
 }
 
 test "a link gets the scheme that was left off, and can't run a script" {

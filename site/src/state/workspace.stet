@@ -4,6 +4,12 @@ import ../rules/cascade { least_width, most_width }
 import ../rules/widths
 import ./project
 
+pub table Panel | label: Str {
+  layout | "Layout"
+  content | "Content"
+}
+
+pub var panel = Panel.layout
 pub var width: Size = 1280
 
 // Edits go to the breakpoint that the preview's width belongs to, so the two can't disagree.
@@ -13,6 +19,8 @@ pub live breakpoint_name = project.cascade.breakpoints[@at].name
 
 var selected_id = project.design.blocks.first_where(block => block.kind == :banner)?.id
 pub live selected = project.design.blocks.first_where(block => block.id == @selected_id)
+
+pub fn show_panel(chosen: Panel) { @panel = chosen }
 
 pub fn select(id: Int) { @selected_id = id }
 

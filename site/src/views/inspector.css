@@ -8,3 +8,6 @@ h2 { margin: 0 auto 0 0; font-size: 16px }
 .place b { overflow: hidden; text-overflow: ellipsis }
 .place button { margin-inline-start: auto; color: inherit; font-size: 12px; text-decoration: underline }
 .scope .hint { color: var(--foreground) }
+
+.sections { margin: 0; padding-inline: 16px }
+.panel { margin: 0; padding: 0 }

@@ -1,11 +1,13 @@
 // The panel for the selected block.
 import icons
+import widgets/tabs
 import ../rules/blocks { Block }
 import ../state/arranging
 import ../state/overrides
 import ../state/project
-import ../state/workspace
+import ../state/workspace { Panel }
 import ./breakpoint_bar { DeviceIcon }
+import ./content_panel { ContentPanel }
 import ./icon_button { IconButton }
 import ./setting_row { SettingRow }
 
@@ -25,7 +27,15 @@ pub view Inspector() {
           on.click={arranging.delete_selected()}
         />
       </header>
-      <LayoutPanel block={block} key={block.id}/>
+      <tabs.Tabs id="panels" class="sections" aria-label="What to change" items={Panel.all} selected={workspace.panel} on.select={workspace.show_panel(value)}>
+        view label(panel) { {panel.label} }
+      </tabs.Tabs>
+      <tabs.Panel id="panels" class="panel">
+        match workspace.panel {
+          :layout => <LayoutPanel block={block} key={block.id}/>
+          :content => <ContentPanel block={block} key={block.id}/>
+        }
+      </tabs.Panel>
     } else {
       <p class="empty">"Click a block in the preview to change it."</p>
     }

@@ -58,7 +58,7 @@ view PreviewBlock(block: Block, at: Size) {
     role="presentation"
     class="slot slot-{block.id}"
     class.selected={@is_selected}
-    on.click={workspace.select(block.id)}
+    on.click={workspace.select(block.id)} on.dblclick={workspace.show_panel(:content)}
   >
     <Section block={block}/>
     if overrides.is_hidden(block, at) {

@@ -1,0 +1,138 @@
+// The inspector's fields for a block's words.
+import icons { Icon }
+import ../rules/blocks { Block, Item, Tone }
+import ../rules/links
+import ../rules/symbols { Symbol }
+import ../rules/wording { ItemKind }
+import ../state/project
+import ../state/writing { change, type_in }
+import ./icon_button { IconButton }
+
+pub view ContentPanel(block: Block) {
+  id = block.id
+  content = block.content
+
+  <div class="content">
+    <p class="hint">"Content is shared, so a change here shows at every width."</p>
+    <div class="segmented choices" role="group" aria-label="Background">
+      for tone in Tone.all {
+        <button aria-pressed={tone == content.tone} on.click={change(id, it => it.tone = tone)}>
+          {tone.label}
+        </button>
+      }
+    </div>
+    <Paragraph
+      label={wording.heading(block.kind)}
+      text={content.heading}
+      on.write={type_in(id, it => it.heading = value)}
+    />
+    if wording.has_text(block.kind) {
+      <Paragraph label="Text" text={content.text} on.write={type_in(id, it => it.text = value)}/>
+    }
+    if wording.has_button(block.kind) {
+      <Line label="Button" text={content.button} on.write={type_in(id, it => it.button = value)}/>
+      <Link
+        label="Button's link"
+        text={content.link}
+        on.write={type_in(id, it => it.link = value)}
+      />
+    }
+    if wording.item_kind(block.kind) is some(kind) {
+      for i, item in content.items key i { <ItemFields id={id} kind={kind} i={i} item={item}/> }
+      <button on.click={change(id, it => it.items.push(Item { title: "New {kind.name}" }))}>
+        <Icon name={icons.plus}/>"Add a {kind.name}"
+      </button>
+    }
+    <datalist id="anchors">
+      for target in project.design.blocks {
+        <option value="#{target.anchor()}">{project.design.name_of(target)}</option>
+      }
+    </datalist>
+  </div>
+}
+
+view ItemFields(id: Int, kind: ItemKind, i: Size, item: Item) {
+  name = "{kind.noun} {i + 1}"
+
+  <div class="item" role="group" aria-label={name}>
+    <header>
+      <h3 class="caption">{name}</h3>
+      <IconButton
+        label="Move {name} up"
+        icon={icons.arrow_up}
+        disabled={i == 0}
+        on.click={change(id, it => it.items.swap(i - 1, i))}
+      />
+      <IconButton
+        label="Remove {name}"
+        icon={icons.x}
+        on.click={change(id, it => _ = it.items.remove(i))}
+      />
+    </header>
+    if kind == :feature {
+      <Symbols chosen={item.symbol} on.choose={change(id, it => it.items[i].symbol = value)}/>
+    }
+    <Line
+      label={kind.title}
+      text={item.title}
+      on.write={type_in(id, it => it.items[i].title = value)}
+    />
+    if kind.detail is some(label) {
+      <Line
+        label={label}
+        text={item.detail}
+        on.write={type_in(id, it => it.items[i].detail = value)}
+      />
+    }
+    if kind == :link {
+      <Link
+        label={kind.text}
+        text={item.text}
+        on.write={type_in(id, it => it.items[i].text = value)}
+      />
+    } else {
+      <Paragraph
+        label={kind.text}
+        text={item.text}
+        on.write={type_in(id, it => it.items[i].text = value)}
+      />
+    }
+  </div>
+}
+
+view Symbols(chosen: Symbol, on.choose: Symbol) {
+  <div class="segmented choices" role="group" aria-label="Symbol">
+    for symbol in Symbol.all {
+      <button
+        aria-label={symbol.label}
+        aria-pressed={symbol == chosen}
+        on.click={on.choose(symbol)}
+      >
+        <svg class="glyph" viewBox="0 0 24 24" aria-hidden="true"><path d={symbol.path}/></svg>
+      </button>
+    }
+  </div>
+}
+
+view Line(label: Str, text: Text, on.write: Text) {
+  <label>{label}<input value={text} on.input={on.write(value)}/></label>
+}
+
+view Paragraph(label: Str, text: Text, on.write: Text) {
+  <label>{label}<textarea value={text} on.input={on.write(value)}></textarea></label>
+}
+
+view Link(label: Str, text: Text, on.write: Text) {
+  <label>
+    {label}
+    <input
+      list="anchors"
+      placeholder="example.com, or pick a block"
+      value={text}
+      on.input={on.write(value)}
+    />
+  </label>
+  if links.problem(text, project.design.blocks) is some(problem) {
+    <p class="hint problem">{problem}</p>
+  }
+}
