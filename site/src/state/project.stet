@@ -20,7 +20,7 @@ pub live is_unsaved = @saved.has_failed
 pub live is_unreadable = @saved.is_unreadable
 
 // Changes that name the same `gesture` are undone together, until `end_gesture` is called.
-pub fn change<R>(make_change: fn(edit Design) -> R, gesture: Text? = none) -> R {
+pub fn change<R, E>(make_change: fn(edit Design) -> R fails E, gesture: Text? = none) -> R fails E {
   var next = copy @design
   outcome = make_change(edit next)
   if next != @design {

@@ -1,6 +1,7 @@
 .stage { display: grid; grid-template: auto minmax(0, 1fr) / minmax(0, 1fr); height: 100% }
 
 .tools {
+  position: relative;
   display: flex;
   flex-wrap: wrap;
   align-items: center;

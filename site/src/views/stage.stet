@@ -1,6 +1,7 @@
 // The middle of the editor, where the page is previewed.
 import page
 import ./breakpoint_bar { BreakpointBar }
+import ./breakpoint_editor { BreakpointEditor }
 import ./resizable { ResizablePreview, WidthField }
 
 // The space that's kept clear beside the preview, both sides together.
@@ -16,7 +17,10 @@ pub view Stage() {
   }
 
   <main class="stage">
-    <div class="tools"><BreakpointBar/><div class="viewing"><WidthField/></div></div>
+    <div class="tools">
+      <BreakpointBar/>
+      <BreakpointEditor/><div class="viewing"><WidthField/></div>
+    </div>
     <div id="canvas" class="canvas">
       <ResizablePreview room={@room}/>
     </div>

@@ -1,0 +1,128 @@
+// Adds, renames, moves and removes breakpoints.
+import icons
+import unicode
+import widgets/toasts
+import ../rules/cascade { Edge, least_width, most_breakpoints, most_width }
+import ../state/project
+import ../state/workspace
+import ./icon_button { IconButton }
+
+// This isn't a Popover, which closes at a press elsewhere and so loses what's still being typed.
+pub view BreakpointEditor() {
+  var is_open = false
+
+  fn close() {
+    @is_open = false
+    Window.focus("change-breakpoints")
+  }
+
+  <IconButton
+    id="change-breakpoints"
+    label="Change breakpoints"
+    icon={icons.settings_2}
+    aria-expanded={@is_open}
+    on.click={@is_open = not @is_open}
+  />
+  if @is_open { <Panel on.close={close()}/> }
+}
+
+view Panel(on.close) {
+  <div class="panel" role="dialog" aria-label="Breakpoint settings" on.keydown.escape={on.close()}>
+    <div class="rows" tabindex="-1">
+      <span class="caption">"Breakpoint"</span>
+      <span class="caption">"Up to (px)"</span>
+      <span></span>
+      for at, breakpoint in project.cascade.breakpoints key at {
+        <input
+          class="named at-{at}"
+          aria-label="Name of {breakpoint.name}"
+          maxlength="20"
+          value={breakpoint.name}
+          on.change={rename(at, value)}
+        />
+        if breakpoint.max_width is some(edge) {
+          <input
+            aria-label="{breakpoint.name} goes up to"
+            inputmode="numeric"
+            value={Int(edge)}
+            on.change={project.change(it => it.cascade.move_edge(at, value))}
+          />
+          // The next row takes this one's place, so a double click would remove that too.
+          <IconButton
+            label="Remove {breakpoint.name}"
+            icon={icons.trash_2}
+            on.click={if event.click_count < 2 { remove(at) }}
+          />
+        } else {
+          <span class="hint">"No limit"</span><span></span>
+        }
+      }
+    </div>
+    <NewBreakpoint/>
+    <button class="small done" on.click={on.close()}>"Done"</button>
+  </div>
+}
+
+view NewBreakpoint() {
+  var name = ""
+  var width: Int? = workspace.width
+  var refusal: Text? = none
+
+  fn submit() {
+    @refusal = add(@name, @width)
+    if @refusal is none { @name = "" }
+  }
+
+  <form class="rows" on.submit={submit()}>
+    <input
+      aria-label="New breakpoint's name"
+      placeholder="New breakpoint"
+      maxlength="20"
+      value={edit @name}
+    />
+    <input aria-label="New breakpoint goes up to" inputmode="numeric" value={edit @width}/>
+    <button class="small">"Add"</button>
+  </form>
+  if @refusal is some(reason) {
+    <p class="hint" role="alert">{reason}</p>
+  } else {
+    <p class="hint">"A new breakpoint inherits everything, so the page stays as it is."</p>
+  }
+}
+
+// Returns the reason if the breakpoint can't be added.
+fn add(typed: Str, width: Int?) -> Text? {
+  edge = Edge.of(width else 0) else return "Choose a width from {least_width} to {most_width - 1}."
+  name: Text = if typed.is_blank() { "{edge}px" } else { unicode.trim(typed) }
+  if position_of(name) is not none { return "There's already a breakpoint called {name}." }
+  _ = project.change(it => it.cascade.add(name, edge)) catch refusal {
+    return match refusal {
+      :edge_taken => "A breakpoint already ends at {edge}px."
+      :too_many => "A page can have up to {most_breakpoints} breakpoints."
+    }
+  }
+
+  workspace.set_width(edge)
+  none
+}
+
+// The inspector names a value's source, so two breakpoints mustn't share a name.
+fn rename(at: Size, typed: Str) {
+  name = unicode.trim(typed)
+  if name.is_empty() or (position_of(name) else at) != at {
+    return toasts.show("Each breakpoint needs a name of its own.", kind: :warning)
+  }
+
+  project.change(it => it.cascade.rename(at, name))
+}
+
+fn position_of(name: Str) -> Size? {
+  project.cascade.breakpoints.find_where(it => it.name == name)
+}
+
+fn remove(at: Size) {
+  toasts.show(
+    "Removed {project.cascade.breakpoints[at].name} and its overrides. Undo brings them back."
+  )
+  project.change(it => it.cascade.remove(at))
+}

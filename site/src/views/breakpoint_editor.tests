@@ -1,0 +1,57 @@
+import test_tabs { BrowserTab, css, open_tab, role }
+import ../helpers { enter, origin_of, stream_of }
+
+with test_tabs
+
+fn open_editor() -> BrowserTab {
+  tab = open_tab("/")
+  tab.click("Change breakpoints")
+  tab
+}
+
+fn ranges(tab: BrowserTab) -> List<Text> { tab.texts(css(".breakpoint")) }
+
+test "a new breakpoint is previewed, and inherits from the one that it split" {
+  tab = open_editor()
+  enter(tab, "New breakpoint goes up to", "800")
+  expect ranges(tab)[1..3] == ["Tablet 801–1023", "800px 640–800"]
+  expect stream_of(tab, "gap") == ["64px", "32px", "32px", "32px"]
+  expect origin_of(tab, "gap") == "From Tablet"
+}
+
+test "a width that's taken, blank or out of range is refused with a reason" {
+  tab = open_editor()
+  enter(tab, "New breakpoint goes up to", "639")
+  expect tab.texts(role(:alert)) == ["A breakpoint already ends at 639px."]
+  for typed in ["", "9"] {
+    enter(tab, "New breakpoint goes up to", typed)
+    expect tab.texts(role(:alert)) == ["Choose a width from 240 to 2559."]
+  }
+
+  expect tab.is_disabled("Undo")
+}
+
+test "an edge can't cross its neighbor, and a name can't be used twice" {
+  tab = open_editor()
+  enter(tab, "Phone goes up to", "2000")
+  enter(tab, "Name of Tablet", "Pad")
+  enter(tab, "Name of Phone", "Pad")
+  expect ranges(tab) == ["Desktop 1024 and up", "Pad 1023–1023", "Phone up to 1022"]
+  expect tab.value("Name of Phone") == "Phone"
+}
+
+test "an edge that was typed is kept after a click elsewhere" {
+  tab = open_editor()
+  tab.type("Phone goes up to", "500")
+  tab.click("Select Pricing")
+  expect ranges(tab)[2] == "Phone up to 500"
+}
+
+test "a double click removes just one breakpoint, with its overrides" {
+  tab = open_editor()
+  tab.double_click("Remove Tablet")
+  expect ranges(tab) == ["Desktop 640 and up", "Phone up to 639"]
+  expect stream_of(tab, "gap") == ["64px", "64px"]
+  tab.click("Undo")
+  expect stream_of(tab, "gap") == ["64px", "32px", "32px"]
+}
