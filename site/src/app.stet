@@ -2,6 +2,8 @@ import extra/panes { Pane, Panes }
 import widgets/toasts
 import widgets/tooltips
 import ./state/project
+import ./state/workspace
+import ./views/export_dialog { ExportDialog }
 import ./views/inspector { Inspector }
 import ./views/sidebar { Sidebar }
 import ./views/stage { Stage }
@@ -25,6 +27,7 @@ view Page() {
         }
       }
     </Panes>
+    if workspace.overlay == :exporting { <ExportDialog on.close={workspace.show_overlay(none)}/> }
     <toasts.ToastList/>
     <tooltips.Tooltips/>
   </div>

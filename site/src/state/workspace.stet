@@ -9,6 +9,9 @@ pub table Panel | label: Str {
   content | "Content"
 }
 
+pub type Overlay = | exporting
+
+pub var overlay: Overlay? = none
 pub var panel = Panel.layout
 pub var width: Size = 1280
 
@@ -19,6 +22,8 @@ pub live breakpoint_name = project.cascade.breakpoints[@at].name
 
 var selected_id = project.design.blocks.first_where(block => block.kind == :banner)?.id
 pub live selected = project.design.blocks.first_where(block => block.id == @selected_id)
+
+pub fn show_overlay(chosen: Overlay?) { @overlay = chosen }
 
 pub fn show_panel(chosen: Panel) { @panel = chosen }
 

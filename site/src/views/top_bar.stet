@@ -1,5 +1,6 @@
-import icons
+import icons { Icon }
 import ../state/project
+import ../state/workspace
 import ./icon_button { IconButton }
 
 pub view TopBar() {
@@ -20,6 +21,9 @@ pub view TopBar() {
         disabled={not project.can_redo}
         on.click={project.step_forward()}
       />
+      <button class="primary" on.click={workspace.show_overlay(:exporting)}>
+        <Icon name={icons.download}/>"Export"
+      </button>
     </div>
   </header>
 }

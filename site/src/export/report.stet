@@ -1,0 +1,33 @@
+// Lists the overrides at narrower breakpoints, and says which of them reach the export.
+import fields
+import ../rules/design { Design }
+import ../rules/differences
+
+pub data Entry { id: Text, breakpoint: Text, at: Size, block: Text, setting: Text, change: Text, is_written: Bool }
+
+pub Entry is fields.Fields
+
+pub fn entries(design: Design) -> List<Entry> {
+  cascade = design.cascade
+  layers = differences.layers(cascade, design.slots())
+  var found = List<Entry>()
+  for at in 1..cascade.count() {
+    for block in design.blocks {
+      for slot in block.slots() {
+        value = cascade.override(slot, at) else continue
+        setting = slot.setting
+        found.push(Entry {
+          id: "{at}-{block.id}-{setting.name}",
+          breakpoint: cascade.breakpoints[at].name,
+          at,
+          block: design.name_of(block),
+          setting: setting.label,
+          change: "{setting.describe(cascade.inherited(slot, at))} → {setting.describe(value)}",
+          is_written: layers[at].declared.has(slot),
+        })
+      }
+    }
+  }
+
+  found
+}

@@ -1,0 +1,95 @@
+import icons { Icon }
+import extra/code_view
+import extra/data_table
+import widgets/dialog
+import widgets/tabs
+import ../export/report { Entry }
+import ../export/standalone
+import ../export/styles
+import ../state/files
+import ../state/project
+
+table Part  | label: Str {
+  overrides | "Overrides"
+  rules     | "Layout rules"
+  whole     | "Whole file"
+}
+
+pub view ExportDialog(on.close) {
+  var part = Part.overrides
+  live html = standalone.html(project.design)
+  live entries = report.entries(project.design)
+
+  <dialog.Dialog class="export" aria-label="Export your page" on.close={on.close()}>
+    <hgroup>
+      <h2>"Export your page"</h2>
+      <p>
+        "It's one HTML file with no scripts. Each breakpoint lists only what differs from the one before."
+      </p>
+    </hgroup>
+    <dl class="stats">
+      <div><dt>"Differences written"</dt><dd>"{@entries.count(it => it.is_written)}"</dd></div>
+      <div><dt>"Repeats left out"</dt><dd>"{@entries.count(it => not it.is_written)}"</dd></div>
+      <div><dt>"File size"</dt><dd>"{(F64(@html.size) / 1000.0).to_fixed(1)} kB"</dd></div>
+    </dl>
+    <tabs.Tabs
+      id="export"
+      aria-label="What to look at"
+      items={Part.all}
+      selected={@part}
+      on.select={@part = value}
+    >
+      view label(item) { {item.label} }
+    </tabs.Tabs>
+    <tabs.Panel id="export" class="part">
+      match @part {
+        :overrides => <Overrides entries={@entries}/>
+        :rules => <code_view.Code
+          text={styles.layout_rules(project.design, :media)}
+          language="css"
+        />
+        :whole => <code_view.Code text={@html} title="index.html"/>
+      }
+    </tabs.Panel>
+    <footer>
+      <button on.click={on.close()}>"Close"</button>
+      <button class="primary" autofocus on.click={files.download_page()}>
+        <Icon name={icons.download}/>"Download index.html"
+      </button>
+    </footer>
+  </dialog.Dialog>
+}
+
+// Those that are left out come first, since they're the ones that someone may wonder about.
+view Overrides(entries: List<Entry>) {
+  live columns = [
+    data_table.column("breakpoint", "Breakpoint"),
+    data_table.column("block", "Block"),
+    data_table.column("setting", "Setting"),
+    data_table.column("change", "Inherited → own", sortable: false),
+    data_table.column("is_written", "In the export"),
+  ]
+  live table = data_table.table(
+    entries,
+    entry => entry.id,
+    @columns,
+    default_sort: "is_written",
+    is_paged: false,
+  )
+
+  <data_table.Table
+    table={@table}
+    label="Overrides"
+    class="overrides"
+    empty="No narrower width overrides anything."
+  >
+    view cell(entry, field) {
+      match field {
+        "breakpoint" => <b class="source at-{entry.at}">{entry.breakpoint}</b>
+        "is_written" if entry.is_written => "Written"
+        "is_written" => <span class="badge warning">"Left out"</span>
+        else => "{@table.cell_text(entry, field)}"
+      }
+    }
+  </data_table.Table>
+}
