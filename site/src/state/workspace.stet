@@ -12,6 +12,7 @@ pub table Panel | label: Str {
 pub type Overlay = | exporting
 
 pub var overlay: Overlay? = none
+pub var is_side_by_side = false
 pub var panel = Panel.layout
 pub var width: Size = 1280
 
@@ -24,6 +25,8 @@ var selected_id = project.design.blocks.first_where(block => block.kind == :bann
 pub live selected = project.design.blocks.first_where(block => block.id == @selected_id)
 
 pub fn show_overlay(chosen: Overlay?) { @overlay = chosen }
+
+pub fn toggle_side_by_side() { @is_side_by_side = not @is_side_by_side }
 
 pub fn show_panel(chosen: Panel) { @panel = chosen }
 

@@ -58,7 +58,10 @@ view PreviewBlock(block: Block, at: Size) {
     role="presentation"
     class="slot slot-{block.id}"
     class.selected={@is_selected}
-    on.click={workspace.select(block.id)} on.dblclick={workspace.show_panel(:content)}
+    on.click={
+      workspace.select(block.id)
+      workspace.go_to(at)
+    } on.dblclick={workspace.show_panel(:content)}
   >
     <Section block={block}/>
     if overrides.is_hidden(block, at) {

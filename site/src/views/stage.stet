@@ -1,8 +1,12 @@
 // The middle of the editor, where the page is previewed.
+import icons
 import page
+import ../state/workspace
 import ./breakpoint_bar { BreakpointBar }
 import ./breakpoint_editor { BreakpointEditor }
+import ./icon_button { IconButton }
 import ./resizable { ResizablePreview, WidthField }
+import ./side_by_side { SideBySide }
 
 // The space that's kept clear beside the preview, both sides together.
 const margins = 56.0
@@ -19,10 +23,13 @@ pub view Stage() {
   <main class="stage">
     <div class="tools">
       <BreakpointBar/>
-      <BreakpointEditor/><div class="viewing"><WidthField/></div>
+      <BreakpointEditor/><div class="viewing">
+        <WidthField/>
+        <IconButton label="Show all widths side by side" icon={icons.monitor_smartphone} aria-pressed={workspace.is_side_by_side} on.click={workspace.toggle_side_by_side()}/>
+      </div>
     </div>
     <div id="canvas" class="canvas">
-      <ResizablePreview room={@room}/>
+      if workspace.is_side_by_side { <SideBySide room={@room}/> } else { <ResizablePreview room={@room}/> }
     </div>
   </main>
 }
