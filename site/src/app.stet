@@ -1,4 +1,5 @@
 import extra/panes { Pane, Panes }
+import widgets/dialog
 import widgets/toasts
 import widgets/tooltips
 import ./state/project
@@ -28,6 +29,7 @@ view Page() {
       }
     </Panes>
     if workspace.overlay == :exporting { <ExportDialog on.close={workspace.show_overlay(none)}/> }
+    <dialog.ConfirmDialog/>
     <toasts.ToastList/>
     <tooltips.Tooltips/>
   </div>

@@ -1,4 +1,9 @@
 import icons { Icon }
+import uploads
+import widgets/menus
+import ../rules/design { Design }
+import ../rules/sample
+import ../state/files
 import ../state/project
 import ../state/workspace
 import ./icon_button { IconButton }
@@ -21,11 +26,24 @@ pub view TopBar() {
         disabled={not project.can_redo}
         on.click={project.step_forward()}
       />
+      <uploads.FileButton class="ghost icon small" aria-label="Open a design" data-tip="Open a design" accept=".json" multiple={false} on.files={for file in value { files.open_design(file) }}>
+        <Icon name={icons.folder_open}/>
+      </uploads.FileButton>
+      <MoreMenu/>
       <button class="primary" on.click={workspace.show_overlay(:exporting)}>
         <Icon name={icons.download}/>"Export"
       </button>
     </div>
   </header>
+}
+
+view MoreMenu() {
+  <menus.Menu class="ghost icon small" aria-label="More">
+    view label() { <Icon name={icons.ellipsis}/> }
+    <menus.MenuItem on.click={files.download_design()}>"Save the design to a file"</menus.MenuItem>
+    <menus.MenuItem on.click={files.start_over(Design())}>"Start a blank page"</menus.MenuItem>
+    <menus.MenuItem on.click={files.start_over(sample.page())}>"Start from the sample"</menus.MenuItem>
+  </menus.Menu>
 }
 
 view SaveStatus() {

@@ -1,0 +1,37 @@
+import test_tabs { css, open_tab }
+import ../helpers { outline_of, stream_of }
+
+with test_tabs
+
+test "a design that was saved to a file opens again, after a blank page has replaced it" {
+  tab = open_tab("/")
+  tab.type("Gap", "100")
+  for button in ["More", "Save the design to a file", "More", "Start a blank page", "Replace"] {
+    tab.click(button)
+  }
+
+  expect tab.is_visible("This page is empty. Drop in a banner to begin.")
+  tab.add_file("mine.json", "application/json", tab.downloads()[0].body)
+  tab.type(css("input[type=file]"), "mine.json")
+  expect outline_of(tab).size == 8 and stream_of(tab, "gap") == ["100px", "32px", "32px"]
+}
+
+test "the page stays if the file is wrong, or if the person changes their mind" {
+  tab = open_tab("/")
+  tab.add_file("other.json", "application/json", `{"title": "Hi"}`)
+  tab.type(css("input[type=file]"), "other.json")
+  expect tab.is_visible("other.json isn't a design that Downstream saved.")
+  for button in ["More", "Start a blank page", "Cancel"] { tab.click(button) }
+  expect outline_of(tab).size == 8 and tab.is_disabled("Undo")
+}
+
+test "a blank page takes a dropped block, and exports with no queries" {
+  tab = open_tab("/")
+  for button in ["More", "Start a blank page", "Replace"] { tab.click(button) }
+  tab.drag("Add Banner", css(".blank"))
+  expect outline_of(tab) == ["Banner"]
+  tab.click("Export")
+  expect tab.is_visible("No narrower width overrides anything.")
+  tab.click("Download index.html")
+  expect not tab.downloads()[0].text().contains("@media")
+}
