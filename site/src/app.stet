@@ -1,7 +1,9 @@
 import extra/panes { Pane, Panes }
 import widgets/dialog
+import widgets/shortcuts
 import widgets/toasts
 import widgets/tooltips
+import ./state/commands
 import ./state/project
 import ./state/workspace
 import ./views/export_dialog { ExportDialog }
@@ -17,7 +19,9 @@ const layout = [
 ]
 
 view Page() {
-  <div class="editor" on.change={project.end_gesture()}>
+  var listener = shortcuts.Listener()
+
+  <div class="editor" on.change={project.end_gesture()} on.keydown={if @listener.press(event, commands.all) is some(chosen) { commands.perform(chosen) }}>
     <TopBar/>
     <Panes panes={layout}>
       view pane(index) {
@@ -28,7 +32,11 @@ view Page() {
         }
       }
     </Panes>
-    if workspace.overlay == :exporting { <ExportDialog on.close={workspace.show_overlay(none)}/> }
+    match workspace.overlay {
+      some(:exporting) => <ExportDialog on.close={workspace.show_overlay(none)}/>
+      some(:commands) => <shortcuts.Palette commands={commands.all} on.run={commands.perform(value)} on.close={workspace.show_overlay(none)}/>
+      none => {}
+    }
     <dialog.ConfirmDialog/>
     <toasts.ToastList/>
     <tooltips.Tooltips/>

@@ -9,7 +9,7 @@ pub table Panel | label: Str {
   content | "Content"
 }
 
-pub type Overlay = | exporting
+pub type Overlay = exporting | commands
 
 pub var overlay: Overlay? = none
 pub var is_side_by_side = false

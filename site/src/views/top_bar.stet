@@ -26,7 +26,14 @@ pub view TopBar() {
         disabled={not project.can_redo}
         on.click={project.step_forward()}
       />
-      <uploads.FileButton class="ghost icon small" aria-label="Open a design" data-tip="Open a design" accept=".json" multiple={false} on.files={for file in value { files.open_design(file) }}>
+      <uploads.FileButton
+        class="ghost icon small"
+        aria-label="Open a design"
+        data-tip="Open a design"
+        accept=".json"
+        multiple={false}
+        on.files={for file in value { files.open_design(file) }}
+      >
         <Icon name={icons.folder_open}/>
       </uploads.FileButton>
       <MoreMenu/>
@@ -42,7 +49,12 @@ view MoreMenu() {
     view label() { <Icon name={icons.ellipsis}/> }
     <menus.MenuItem on.click={files.download_design()}>"Save the design to a file"</menus.MenuItem>
     <menus.MenuItem on.click={files.start_over(Design())}>"Start a blank page"</menus.MenuItem>
-    <menus.MenuItem on.click={files.start_over(sample.page())}>"Start from the sample"</menus.MenuItem>
+    <menus.MenuItem on.click={files.start_over(sample.page())}>
+      "Start from the sample"
+    </menus.MenuItem>
+    <menus.MenuItem on.click={workspace.show_overlay(:commands)}>
+      "Commands and shortcuts"
+    </menus.MenuItem>
   </menus.Menu>
 }
 
