@@ -12,13 +12,14 @@ pub type Element =
   | quotation(text: Text)
   | list(lines: List<Text>)
   | link(class: Literal, text: Text, target: Text)
+  | image(address: Url, description: Text)
   | drawing(class: Literal, view_box: Literal, shapes: List<Shape>)
 
 pub fn inside(block: Block) -> Element {
   content = block.content
   group("inner", match block.kind {
     :navigation => [:paragraph("name", content.heading), menu(content), button(content)]
-    :banner => [intro(content, :page, [button(content)]), group("picture", [sunrise()])]
+    :banner => [intro(content, :page, [button(content)]), group("picture", [image(content) else sunrise()])]
     :features => grid(content, item => feature(item))
     :quotes => grid(content, item => quote(item))
     :numbers => grid(content, item => number(item))
@@ -44,7 +45,7 @@ fn Element.is_blank(self) -> Bool {
     :heading(_, text) | :paragraph(_, text) | :quotation(text) | :link(_, text, _) =>
       text.is_blank()
     :list(lines) => lines.is_empty()
-    :drawing(_, _, _) => false
+    :image(_, _) | :drawing(_, _, _) => false
   }
 }
 
@@ -91,7 +92,13 @@ fn plan(item: Item, content: Content) -> Element {
   ])
 }
 
-// A banner's picture, in the theme's colors.
+// `Url.picture` refuses any address that would load something from elsewhere.
+fn image(content: Content) -> Element? {
+  picture = try content.picture
+  :image(try Url.picture(picture.address), picture.description)
+}
+
+// A banner has this, in the theme's colors, until it's given a picture.
 fn sunrise() -> Element {
   :drawing("artwork", "0 0 500 400", [
     Shape { class: "sky", path: "M0 0h500v400H0z" },

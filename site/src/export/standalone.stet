@@ -43,6 +43,7 @@ fn write(element: Element) -> Html {
     :quotation(text) => "<blockquote>{text}</blockquote>\n"
     :list(lines) => "<ul>{lines.map(line => list_item(line))}</ul>\n"
     :link(class, text, target) => "<a class=\"{class}\" href=\"{links.address(target)}\">{text}</a>"
+    :image(address, description) => "<img src=\"{address}\" alt=\"{description}\">\n"
     :drawing(class, view_box, shapes) => {
       paths = shapes.map(shape => path(shape))
       "<svg class=\"{class}\" viewBox=\"{view_box}\" aria-hidden=\"true\">{paths}</svg>\n"

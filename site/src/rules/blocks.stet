@@ -13,6 +13,9 @@ pub table Tone | label: Str {
 // A feature, a quotation, a number, a plan or a link. Each kind of block uses the parts it needs.
 pub data Item { title: Text, text: Text = "", detail: Text = "", symbol: Symbol = :spark }
 
+// The address is a data: URL, so the picture travels inside the design and the export.
+pub data Picture { address: Text, description: Text = "" }
+
 pub data Content {
   heading: Text = "",
   text: Text = "",
@@ -20,6 +23,7 @@ pub data Content {
   link: Text = "",
   tone: Tone = :plain,
   items: List<Item> = [],
+  picture: Picture? = none,
 }
 
 pub data Block { key id: Int, kind: Kind, content: Content }

@@ -1,9 +1,11 @@
 // The inspector's fields for a block's words.
 import icons { Icon }
-import ../rules/blocks { Block, Item, Tone }
+import uploads
+import ../rules/blocks { Block, Item, Picture, Tone }
 import ../rules/links
 import ../rules/symbols { Symbol }
 import ../rules/wording { ItemKind }
+import ../state/pictures
 import ../state/project
 import ../state/writing { change, type_in }
 import ./icon_button { IconButton }
@@ -37,6 +39,7 @@ pub view ContentPanel(block: Block) {
         on.write={type_in(id, it => it.link = value)}
       />
     }
+    if block.kind == :banner { <PictureFields id={id} picture={content.picture}/> }
     if wording.item_kind(block.kind) is some(kind) {
       for i, item in content.items key i { <ItemFields id={id} kind={kind} i={i} item={item}/> }
       <button on.click={change(id, it => it.items.push(Item { title: "New {kind.name}" }))}>
@@ -49,6 +52,28 @@ pub view ContentPanel(block: Block) {
       }
     </datalist>
   </div>
+}
+
+view PictureFields(id: Int, picture: Picture?) {
+  <uploads.DropZone class="drop" on.files={for file in value { pictures.choose(id, file) }}>
+    <uploads.FileButton
+      accept="image/jpeg,image/png,image/webp"
+      multiple={false}
+      aria-busy={pictures.choose.running}
+      on.files={for file in value { pictures.choose(id, file) }}
+    >
+      <Icon name={icons.image}/>"Choose a picture"
+    </uploads.FileButton>
+    <p class="hint">"or drop one here"</p>
+  </uploads.DropZone>
+  if picture is some(chosen) {
+    <Line
+      label="What the picture shows"
+      text={chosen.description}
+      on.write={type_in(id, it => it.picture = Picture { ..chosen, description: value })}
+    />
+    <button on.click={change(id, it => it.picture = none)}>"Remove the picture"</button>
+  }
 }
 
 view ItemFields(id: Int, kind: ItemKind, i: Size, item: Item) {

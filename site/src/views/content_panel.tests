@@ -1,4 +1,4 @@
-import test_tabs { css, open_tab }
+import test_tabs { becomes_true, css, open_tab }
 
 with test_tabs
 
@@ -34,4 +34,29 @@ test "a link that wouldn't work is pointed out" {
   expect tab.texts(css(".problem")) == ["There's no such block on the page."]
   tab.type("Button's link", "data:x")
   expect tab.has_text(css(".problem"), "won't be exported")
+}
+
+// A gray BMP file that's 2400 pixels by 4.
+fn wide_picture() -> List<u8> {
+  var bytes = concat(["BM"])
+  for word in [54 + 2400 * 4 * 3, 0, 54, 40, 2400, 4, 0x18_0001, 0, 0, 0, 0, 0, 0] {
+    bytes.put_le32(u32(word))
+  }
+
+  bytes.grow_by(2400 * 4 * 3, 128)
+  bytes
+}
+
+test "a picture goes inside the export, and a file that isn't one is refused" {
+  tab = open_tab("/")
+  tab.click("Content")
+  tab.add_file("notes.png", "image/png", "not a picture")
+  tab.add_file("lamp.bmp", "image/bmp", wide_picture())
+  tab.drop_files(css(".drop"), ["notes.png", "lamp.bmp"])
+  expect becomes_true(10s, () => tab.count(css(".banner img")) == 1)
+  expect tab.has_text(css(".toast"), "notes.png couldn't be read")
+  tab.type("What the picture shows", "Fog")
+  for button in ["Export", "Download index.html"] { tab.click(button) }
+  page = tab.downloads()[0].text()
+  expect page.contains(`<img src="data:image/webp;base64,`) and page.contains(`alt="Fog"`)
 }

@@ -15,6 +15,7 @@ pub view ElementView(element: Element) {
     </ul>
     // allow(a11y): A link has no address here, so that a click on it stays in the editor.
     :link(class, text, _) => <a class={class}>{text}</a>
+    :image(address, description) => <img src={address} alt={description}/>
     :drawing(class, view_box, shapes) => <svg class={class} viewBox={view_box} aria-hidden="true">
       for i, shape in shapes key i { <path class={shape.class} d={shape.path}/> }
     </svg>
