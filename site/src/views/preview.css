@@ -20,7 +20,7 @@
 }
 
 /* The scroll bar is inside the container, since a media query counts it in the width too. */
-.scroller { height: 100%; overflow: hidden auto; scrollbar-width: thin; color-scheme: light }
+.scroller { height: 100%; overflow-anchor: none; overflow: hidden auto; scrollbar-width: thin; color-scheme: light }
 
 /* The editor's marks are measured in `--dot`, so that they keep their size at any zoom. */
 .slot { position: relative; cursor: pointer; --dot: calc(1px / var(--frame-zoom)) }

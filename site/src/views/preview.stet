@@ -9,6 +9,7 @@ import ../state/overrides
 import ../state/project
 import ../state/workspace
 import ./element_view { ElementView }
+import ./keep_place
 
 // The first rule undoes the editor's own styles, which an exported page doesn't have.
 live sheet = """
@@ -27,10 +28,11 @@ task apply_sheet {
 // Its size on screen comes from the CSS variables --frame-width and --frame-zoom.
 pub view Preview(width: Size) {
   live at = project.cascade.at_width(width)
+  live keeper = keep_place.keeper()
 
   <div class="frame at-{@at}">
     <div class="viewport">
-      <div class="scroller" tabindex="0" role="group" aria-label="Preview at {width} pixels">
+      <div class="scroller" on.mount={@keeper.watch(element)} tabindex="0" role="group" aria-label="Preview at {width} pixels">
         if project.design.blocks.is_empty() {
           <p class="blank">"This page is empty. Drop in a banner to begin."</p>
         }

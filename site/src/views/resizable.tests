@@ -1,4 +1,4 @@
-import test_tabs { css, open_tab }
+import test_tabs { css, open_tab, wait }
 import ../helpers { columns_of, enter }
 
 with test_tabs
@@ -45,4 +45,12 @@ test "a width that's out of range goes to the nearest one, and nonsense is ignor
   expect tab.value("Preview width") == "240"
   enter(tab, "Preview width", "wide")
   expect tab.attribute(css(".edge"), "aria-valuenow") == "240"
+}
+
+test "the selected block stays in view when the width changes" {
+  tab = open_tab("/")
+  tab.click("Select Pricing")
+  tab.click("Edit Phone")
+  wait(50ms)
+  expect tab.bounding_box(css(".pricing")).overlaps(tab.bounding_box(css(".frame")))
 }
