@@ -13,3 +13,14 @@ test "the sample is laid out differently at each breakpoint" {
   tab.click("Edit Phone")
   expect columns_of(tab, ".features .tile") == 1 and not tab.is_visible("400 lux")
 }
+
+test "the editor fits a phone, and works there" {
+  tab = open_tab("/")
+  tab.resize(390, 800)
+  for button in ["Whole page", "Select Feature row", "Selected block", "Columns: 2"] {
+    tab.click(button)
+  }
+
+  expect columns_of(tab, ".features .tile") == 2
+  expect not tab.overflows_horizontally(css("html, .top-bar, .inspector"))
+}
