@@ -24,3 +24,8 @@ test "the editor fits a phone, and works there" {
   expect columns_of(tab, ".features .tile") == 2
   expect not tab.overflows_horizontally(css("html, .top-bar, .inspector"))
 }
+
+test "random use doesn't break the editor" {
+  set_time_limit(3m)
+  open_tab("/").run_random_steps(60)
+}

@@ -19,7 +19,10 @@ pub fn inside(block: Block) -> Element {
   content = block.content
   group("inner", match block.kind {
     :navigation => [:paragraph("name", content.heading), menu(content), button(content)]
-    :banner => [intro(content, :page, [button(content)]), group("picture", [image(content) else sunrise()])]
+    :banner => [
+      intro(content, :page, [button(content)]),
+      group("picture", [image(content) else sunrise()]),
+    ]
     :features => grid(content, item => feature(item))
     :quotes => grid(content, item => quote(item))
     :numbers => grid(content, item => number(item))

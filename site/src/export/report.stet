@@ -3,7 +3,15 @@ import fields
 import ../rules/design { Design }
 import ../rules/differences
 
-pub data Entry { id: Text, breakpoint: Text, at: Size, block: Text, setting: Text, change: Text, is_written: Bool }
+pub data Entry {
+  id: Text,
+  breakpoint: Text,
+  at: Size,
+  block: Text,
+  setting: Text,
+  change: Text,
+  is_written: Bool,
+}
 
 pub Entry is fields.Fields
 

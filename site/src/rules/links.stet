@@ -13,9 +13,16 @@ pub fn address(typed: Str) -> Href? {
 pub fn problem(typed: Str, page: [Block]) -> Text? {
   text = typed.trim()
   if text.is_empty() or text == "#" { return "This doesn't lead anywhere yet." }
-  if address(text) is none { return "This isn't a web, mail or phone link, so it won't be exported." }
+  if address(text) is none {
+    return "This isn't a web, mail or phone link, so it won't be exported."
+  }
+
   anchor = try text.strip_prefix("#")
-  if page.any(block => block.anchor() == anchor) { none } else { "There's no such block on the page." }
+  if page.any(block => block.anchor() == anchor) {
+    none
+  } else {
+    "There's no such block on the page."
+  }
 }
 
 test "a link gets the scheme that was left off, and can't run a script" {

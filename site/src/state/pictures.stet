@@ -12,7 +12,10 @@ pub action choose(id: Int, file: File) {
   queue if running
 
   address = await data_address(file) catch _ {
-    return toasts.show("{Files.name(file)} couldn't be read. Try a JPEG, PNG or WebP picture.", kind: :error)
+    return toasts.show(
+      "{Files.name(file)} couldn't be read. Try a JPEG, PNG or WebP picture.",
+      kind: :error,
+    )
   }
 
   writing.change(id, it => it.picture = Picture { address })

@@ -5,8 +5,8 @@ import ../rules/widths
 import ./project
 
 pub table Panel | label: Str {
-  layout | "Layout"
-  content | "Content"
+  layout        | "Layout"
+  content       | "Content"
 }
 
 pub type Overlay = exporting | commands

@@ -68,6 +68,13 @@ view NewBreakpoint() {
   var width: Int? = workspace.width
   var refusal: Text? = none
 
+  // Someone who drags the preview until the layout breaks wants a breakpoint just there.
+  task follow_preview {
+    restart on workspace.width
+
+    @width = workspace.width
+  }
+
   fn submit() {
     @refusal = add(@name, @width)
     if @refusal is none { @name = "" }
@@ -81,7 +88,7 @@ view NewBreakpoint() {
       value={edit @name}
     />
     <input aria-label="New breakpoint goes up to" inputmode="numeric" value={edit @width}/>
-    <button class="small">"Add"</button>
+    <button>"Add"</button>
   </form>
   if @refusal is some(reason) {
     <p class="hint" role="alert">{reason}</p>

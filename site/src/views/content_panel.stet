@@ -88,10 +88,11 @@ view ItemFields(id: Int, kind: ItemKind, i: Size, item: Item) {
         disabled={i == 0}
         on.click={change(id, it => it.items.swap(i - 1, i))}
       />
+      // The next item takes this one's place, so a double click would remove that too.
       <IconButton
         label="Remove {name}"
         icon={icons.x}
-        on.click={change(id, it => _ = it.items.remove(i))}
+        on.click={if event.click_count < 2 { change(id, it => _ = it.items.remove(i)) }}
       />
     </header>
     if kind == :feature {

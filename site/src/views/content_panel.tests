@@ -21,7 +21,7 @@ test "features are added, moved, removed and reworded" {
   tab.click("Content")
   tab.click("Add a feature")
   tab.click("Move Feature 4 up")
-  tab.click("Remove Feature 1")
+  tab.double_click("Remove Feature 1")
   tab.type(css("[aria-label='Feature 3'] input"), "Owls")
   expect tab.texts(css(".features h3")) == ["An easy dusk", "New feature", "Owls"]
 }

@@ -2,3 +2,10 @@
 .part { height: var(--part-height); padding: 0; --code-max-height: calc(var(--part-height) - 44px) }
 .overrides { max-height: var(--part-height) }
 .source { color: var(--hue) }
+
+@media (max-width: 560px) {
+  .export { --part-height: 36dvh }
+  .stats { grid-template-columns: repeat(3, 1fr); gap: 10px }
+  .stats dt { font-size: 11px }
+  .stats dd { font-size: 20px }
+}

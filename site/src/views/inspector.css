@@ -1,4 +1,4 @@
-.inspector { height: 100%; overflow-y: auto }
+.inspector { height: 100%; overflow-y: auto; scroll-padding-top: 110px }
 header { display: flex; align-items: center; padding: 10px 10px 4px 16px }
 h2 { margin: 0 auto 0 0; font-size: 16px }
 .empty { margin: 16px }
@@ -11,3 +11,8 @@ h2 { margin: 0 auto 0 0; font-size: 16px }
 
 .sections { margin: 0; padding-inline: 16px }
 .panel { margin: 0; padding: 0 }
+
+@media (max-width: 980px) {
+  .scope { padding-block: 4px }
+  .scope .hint { display: none }
+}

@@ -27,7 +27,14 @@ pub view Inspector() {
           on.click={arranging.delete_selected()}
         />
       </header>
-      <tabs.Tabs id="panels" class="sections" aria-label="What to change" items={Panel.all} selected={workspace.panel} on.select={workspace.show_panel(value)}>
+      <tabs.Tabs
+        id="panels"
+        class="sections"
+        aria-label="What to change"
+        items={Panel.all}
+        selected={workspace.panel}
+        on.select={workspace.show_panel(value)}
+      >
         view label(panel) { {panel.label} }
       </tabs.Tabs>
       <tabs.Panel id="panels" class="panel">

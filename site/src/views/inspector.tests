@@ -54,6 +54,14 @@ test "a number that's still being typed goes to the breakpoint where it was type
   expect stream_of(tab, "gap") == ["120px", "32px", "10px"]
 }
 
+test "dragging the edge doesn't carry a half-typed number to a wider breakpoint" {
+  tab = open_tab("/")
+  tab.click("Edit Phone")
+  tab.type("Gap in pixels", "10")
+  tab.drag(css(".edge"), css(".inspector h2"))
+  expect tab.is_visible("Editing Tablet") and stream_of(tab, "gap") == ["64px", "32px", "10px"]
+}
+
 test "all of a block's overrides at one breakpoint can be cleared together" {
   tab = open_tab("/")
   tab.click("Edit Tablet")

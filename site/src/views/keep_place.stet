@@ -46,5 +46,6 @@ fn place_in(scroller: HTMLElement) -> Place {
 fn go_back(scroller: HTMLElement, place: Place) {
   slots = slots_in(scroller)
   slot = slots.get(place.index) else return
-  scroller.scroll_top = F64(slot.offset_top) + place.above * height_of(slot) - place.below * height_of(scroller)
+  scroller.scroll_top =
+    F64(slot.offset_top) + place.above * height_of(slot) - place.below * height_of(scroller)
 }

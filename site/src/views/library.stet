@@ -18,13 +18,26 @@ table sketch(kind: Kind) -> (Literal, Literal) {
 pub view Library() {
   <div class="library" on.touchmove={if dropping.carried is not none { event.prevent_default() }}>
     for kind in Kind.all {
-      <button class="plain kind" aria-label="Add {kind.label}" on.click={if event.click_count == 0 or not dropping.was_press_dragged { arranging.add(kind) }} on.pointerdown={dropping.begin(kind, event.handle)}>
+      <button
+        class="plain kind"
+        aria-label="Add {kind.label}"
+        on.click={
+          if event.click_count == 0 or not dropping.was_press_dragged { arranging.add(kind) }
+        }
+        on.pointerdown={dropping.begin(kind, event.handle)}
+      >
         <Thumbnail kind={kind}/>
       </button>
     }
   </div>
   if dropping.carried is some(kind) {
-    <div class="kind carried" popover="manual" open style.left="{dropping.pointer.x}px" style.top="{dropping.pointer.y}px">
+    <div
+      class="kind carried"
+      popover="manual"
+      open
+      style.left="{dropping.pointer.x}px"
+      style.top="{dropping.pointer.y}px"
+    >
       <Thumbnail kind={kind}/>
     </div>
   }

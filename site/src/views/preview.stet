@@ -13,7 +13,7 @@ import ./keep_place
 
 // The first rule undoes the editor's own styles, which an exported page doesn't have.
 live sheet = """
-  :where(.page, .block, .block :not(svg, svg *)) \{ all: revert }
+  :where(.viewport) :where(.page, .block, .block :not(svg, svg *)) \{ all: revert }
   .viewport \{ {styles.sheet(project.design, :container)} }
   """
 
@@ -32,7 +32,13 @@ pub view Preview(width: Size) {
 
   <div class="frame at-{@at}">
     <div class="viewport">
-      <div class="scroller" on.mount={@keeper.watch(element)} tabindex="0" role="group" aria-label="Preview at {width} pixels">
+      <div
+        class="scroller"
+        on.mount={@keeper.watch(element)}
+        tabindex="0"
+        role="group"
+        aria-label="Preview at {width} pixels"
+      >
         if project.design.blocks.is_empty() {
           <p class="blank">"This page is empty. Drop in a banner to begin."</p>
         }
@@ -63,7 +69,8 @@ view PreviewBlock(block: Block, at: Size) {
     on.click={
       workspace.select(block.id)
       workspace.go_to(at)
-    } on.dblclick={workspace.show_panel(:content)}
+    }
+    on.dblclick={workspace.show_panel(:content)}
   >
     <Section block={block}/>
     if overrides.is_hidden(block, at) {

@@ -15,3 +15,4 @@
 }
 
 .current .legend { background: var(--hue); color: var(--background) }
+.member :global(.tag) { display: none }

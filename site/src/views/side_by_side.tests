@@ -5,7 +5,7 @@ with test_tabs
 
 test "a click picks a block and a breakpoint, and an edit there leaves the wider preview alone" {
   tab = open_tab("/")
-  tab.click("Show all widths side by side")
+  tab.click("Compare all widths")
   expect tab.texts(css(".legend")) == ["Desktop 1280", "Tablet 820", "Phone 390"]
   tab.click(css(".frame.at-1 .features"))
   tab.click("Columns: 1")

@@ -16,3 +16,7 @@
 }
 
 .viewing { display: flex; align-items: center; gap: 6px; margin-inline-start: auto }
+
+@media (max-width: 560px) {
+  .tools, .viewing { gap: 2px }
+}

@@ -1,10 +1,9 @@
 // The middle of the editor, where the page is previewed.
-import icons
+import icons { Icon }
 import page
 import ../state/workspace
 import ./breakpoint_bar { BreakpointBar }
 import ./breakpoint_editor { BreakpointEditor }
-import ./icon_button { IconButton }
 import ./resizable { ResizablePreview, WidthField }
 import ./side_by_side { SideBySide }
 
@@ -23,13 +22,25 @@ pub view Stage() {
   <main class="stage">
     <div class="tools">
       <BreakpointBar/>
-      <BreakpointEditor/><div class="viewing">
+      <BreakpointEditor/>
+      <div class="viewing">
         <WidthField/>
-        <IconButton label="Show all widths side by side" icon={icons.monitor_smartphone} aria-pressed={workspace.is_side_by_side} on.click={workspace.toggle_side_by_side()}/>
+        <button
+          class="ghost"
+          aria-label="Compare all widths"
+          aria-pressed={workspace.is_side_by_side}
+          on.click={workspace.toggle_side_by_side()}
+        >
+          <Icon name={icons.monitor_smartphone}/><span class="wide-only">"Compare"</span>
+        </button>
       </div>
     </div>
     <div id="canvas" class="canvas">
-      if workspace.is_side_by_side { <SideBySide room={@room}/> } else { <ResizablePreview room={@room}/> }
+      if workspace.is_side_by_side {
+        <SideBySide room={@room}/>
+      } else {
+        <ResizablePreview room={@room}/>
+      }
     </div>
   </main>
 }

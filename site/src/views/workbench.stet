@@ -14,9 +14,9 @@ const side_by_side = [
 const stacked = [Pane { label: "Preview", least: 200 }, Pane { label: "Tools", least: 120 }]
 const narrow_window = "(max-width: 980px)"
 
-table Tool | label: Str {
+table Tool  | label: Str {
   inspector | "Selected block"
-  sidebar | "Whole page"
+  sidebar   | "Whole page"
 }
 
 pub view Workbench() {
@@ -31,7 +31,9 @@ pub view Workbench() {
 
   if @is_narrow {
     <Panes panes={stacked} is_stacked>
-      view pane(index) { if index == 0 { <Stage/> } else { <Tools/> } }
+      view pane(index) {
+        if index == 0 { <Stage/> } else { <Tools/> }
+      }
     </Panes>
   } else {
     <Panes panes={side_by_side}>
@@ -50,9 +52,18 @@ view Tools() {
   var tool = Tool.inspector
 
   <div class="tools">
-    <tabs.Tabs id="tools" class="switcher" aria-label="Tools" items={Tool.all} selected={@tool} on.select={@tool = value}>
+    <tabs.Tabs
+      id="tools"
+      class="switcher"
+      aria-label="Tools"
+      items={Tool.all}
+      selected={@tool}
+      on.select={@tool = value}
+    >
       view label(item) { {item.label} }
     </tabs.Tabs>
-    <tabs.Panel id="tools" class="tool">if @tool == :inspector { <Inspector/> } else { <Sidebar/> }</tabs.Panel>
+    <tabs.Panel id="tools" class="tool">
+      if @tool == :inspector { <Inspector/> } else { <Sidebar/> }
+    </tabs.Panel>
   </div>
 }
