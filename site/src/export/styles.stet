@@ -4,7 +4,7 @@ import ../rules/design { Design }
 import ../rules/differences { Layer }
 
 // These rules are the same for every page and at every width.
-const base: Str = embed "base.css"
+const base: Str = embed "../../exported.css"
 
 // What the width is measured on. It's the window in an export, and a frame in the preview.
 pub type Query = media | container
