@@ -70,13 +70,37 @@ view Ruler() {
   </div>
 }
 
+// A width applies as it's typed. If it waited for a press elsewhere, the preview would then move
+// out from under that press.
 pub view WidthField() {
+  var typed = ""
+
+  task follow_preview {
+    restart on workspace.width
+
+    show_width()
+  }
+
+  fn show_width() { @typed = "{workspace.width}" }
+
+  fn apply_if_in_range() {
+    width = @typed.trim().to_int() else return
+    if least_width <= width <= most_width { workspace.set_width(width) }
+  }
+
+  fn apply_nearest() {
+    if @typed.trim().to_int() is some(width) { workspace.set_width(width) }
+    show_width()
+  }
+
   <span class="input width-field">
     <input
       aria-label="Preview width"
       inputmode="numeric"
-      value={Int(workspace.width)}
-      on.change={workspace.set_width(value)}
+      value={edit @typed}
+      on.input={apply_if_in_range()}
+      on.keydown.enter={apply_nearest()}
+      on.blur={show_width()}
     />
     <span class="hint">"px"</span>
   </span>

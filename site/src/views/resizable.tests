@@ -54,3 +54,10 @@ test "the selected block stays in view when the width changes" {
   wait(50ms)
   expect tab.bounding_box(css(".pricing")).overlaps(tab.bounding_box(css(".frame")))
 }
+
+test "a click in the preview doesn't resize it to a width that was left half typed" {
+  tab = open_tab("/")
+  tab.type("Preview width", "80")
+  tab.click(css(".features"))
+  expect tab.value("Preview width") == "1280" and tab.texts(css(".inspector h2")) == ["Feature row"]
+}
