@@ -1,4 +1,6 @@
 // A page's breakpoints, from the widest to the narrowest, and the values that flow down them.
+must not panic
+
 import json { Json }
 import ./kinds { Slot }
 
@@ -37,10 +39,6 @@ pub type Cascade { pub readonly breakpoints: List<Breakpoint> }
   }
 
 pub Cascade is Json
-
-pub fn Cascade.new(widest_name: Str) -> Cascade {
-  Cascade { breakpoints: [Breakpoint { name: widest_name, max_width: none }] }
-}
 
 // The breakpoints that a new page starts with.
 pub fn Cascade.usual() -> Cascade {
@@ -98,6 +96,7 @@ pub fn Cascade.remove(edit self, at: Size) {
   require 0 < at < @count()
 
   claim @keeps_wider(old self, at)
+  claim @spares_wider_screens(old self, at)
 
   _ = @breakpoints.remove(at)
 }
@@ -177,6 +176,15 @@ spec fn Cascade.keeps_wider(self, before: Cascade, at: Size) -> Bool {
   }
 }
 
+// The harm to avoid is that mending the page for a small screen spoils it on a larger one.
+spec fn Cascade.spares_wider_screens(self, before: Cascade, at: Size) -> Bool {
+  every width: Size {
+    before.breakpoints[at].reaches(width) or every slot: Slot {
+      @value_at_width(slot, width) == before.value_at_width(slot, width)
+    }
+  }
+}
+
 // Whether the breakpoints and their overrides are as they were, apart from this one override.
 spec fn Cascade.keeps_all_but(self, before: Cascade, slot: Slot, at: Size) -> Bool {
   @count() == before.count() and every place in 0..@count() {
@@ -191,6 +199,7 @@ pub fn Cascade.set(edit self, slot: Slot, at: Size, value: Int) {
   claim @value(slot, at) == value and @source(slot, at) == at
   claim @keeps_wider(old self, at)
   claim @keeps_all_but(old self, slot, at)
+  claim @spares_wider_screens(old self, at)
 
   @breakpoints[at].overrides[slot] = value
 }
@@ -200,6 +209,7 @@ pub fn Cascade.clear(edit self, slot: Slot, at: Size) {
   claim @override(slot, at) is none and @value(slot, at) == (old self).inherited(slot, at)
   claim @keeps_wider(old self, at)
   claim @keeps_all_but(old self, slot, at)
+  claim @spares_wider_screens(old self, at)
 
   _ = @breakpoints[at].overrides.swap_remove(slot)
 }

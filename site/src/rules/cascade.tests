@@ -3,7 +3,7 @@ import ./kinds { Slot }
 const gap = Slot { block: 1, kind: :features, setting: :gap }
 
 fn three_widths() -> Cascade {
-  var cascade = Cascade("Desktop")
+  var cascade = Cascade { breakpoints: [Breakpoint { name: "Desktop", max_width: none }] }
   _ = cascade.add("Phone", 639)
   _ = cascade.add("Tablet", 1023)
   cascade

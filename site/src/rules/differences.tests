@@ -8,9 +8,7 @@ fn declared_columns(cascade: Cascade) -> List<Int?> {
 }
 
 test "a repeat is left out, and comes back once the wider value changes" {
-  var cascade = Cascade("Desktop")
-  _ = cascade.add("Tablet", 1023)
-  _ = cascade.add("Phone", 639)
+  var cascade = Cascade.usual()
   cascade.set(columns, 2, 3)
   expect declared_columns(cascade) == [3, none, none]
 

@@ -26,14 +26,14 @@ pub const shown = 0
 pub const hidden = 1
 pub const left = 0
 pub const center = 1
-pub const right = 2
 pub const words_first = 0
-pub const picture_first = 1
 
 pub fn Setting.allows(self, value: Int) -> Bool { @least <= value <= @most }
 
 // A value as the inspector words it.
 pub fn Setting.describe(self, value: Int) -> Text {
+  require @allows(value)
+
   match @measure {
     :pixels => "{value}px"
     :count => "{value}"
@@ -45,6 +45,8 @@ pub fn Setting.describe(self, value: Int) -> Text {
 
 // A value as a style sheet spells it.
 pub fn Setting.css_value(self, value: Int) -> Text {
+  require @allows(value)
+
   match @measure {
     :pixels => "{value}px"
     :count => "{value}"

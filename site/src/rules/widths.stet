@@ -29,5 +29,6 @@ test "each breakpoint is described, and previewed at a width of its own" {
   _ = cascade.add("Large phone", 700)
   expect [0, 1, 2, 3].map(at => typical(cascade, at)) == [1280, 820, 700, 390]
   expect [0, 1, 3].map(at => describe(cascade, at)) == ["1024 and up", "701–1023", "up to 639"]
-  expect describe(Cascade("Only"), 0) == "every width"
+  for _ in 0..3 { cascade.remove(1) }
+  expect describe(cascade, 0) == "every width"
 }
