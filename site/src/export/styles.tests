@@ -2,6 +2,7 @@ import ../rules/blocks { Content }
 import ../rules/cascade { Edge }
 import ../rules/design { Design }
 import ../rules/kinds { Kind }
+import ../rules/settings { Setting }
 
 fn page_of(kinds: [Kind]) -> Design {
   var design = Design()
@@ -100,4 +101,8 @@ test "after any edits, the text gives the design's values on both sides of each 
       }
     }
   }
+}
+
+test "every variable that a setting writes is read by some rule" (setting: Setting) {
+  if setting.property.starts_with("--") { expect base.contains("var({setting.property})") }
 }

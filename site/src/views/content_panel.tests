@@ -60,3 +60,12 @@ test "a picture goes inside the export, and a file that isn't one is refused" {
   page = tab.downloads()[0].text()
   expect page.contains(`<img src="data:image/webp;base64,`) and page.contains(`alt="Fog"`)
 }
+
+test "a quotation shows each of its fields, on the background that was chosen" {
+  tab = open_tab("/")
+  for button in ["Select Quotations", "Content", "Remove Quotation 2", "Dark"] { tab.click(button) }
+  tab.type("Who said it", "Al")
+  tab.type("Who they are", "Vet")
+  tab.type("What they said", "Yes")
+  expect tab.texts(css(".quotes.tone-night .tile > *")) == ["Yes", "Al", "Vet"]
+}
