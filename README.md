@@ -59,7 +59,7 @@ These are **only tested**:
 | site/src/state | What the editor holds, and the changes that can be made to it |
 | site/src/views | What it draws |
 
-It uses Stet's look, panes and their divider, sortable and its dragging, data_table, code_view, undo, uploads, icons, dialog, toasts, tabs, menus, tooltips and shortcuts. It leaves these parts that might have fitted:
+It uses Stet's look, panes and their divider, sortable and its dragging, data_table, code_view, undo, uploads, icons, dialog, toasts, tabs, menus, tooltips, shortcuts and combobox. It leaves these parts that might have fitted:
 
 - zoomable pans a picture of a fixed size, but the preview has to reflow and scroll as a window does.
 - themed colors what's on screen by the editor's own variables, but the preview has to use the very CSS that's exported.

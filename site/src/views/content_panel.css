@@ -3,7 +3,7 @@
 .item { gap: 8px; padding-top: 8px; border-top: 1px solid var(--border) }
 header { display: flex; align-items: center }
 h3 { flex: 1 }
-label { gap: 3px; font-size: 12.5px }
+label, .link-field { display: grid; gap: 3px; font-size: 12.5px }
 textarea { min-height: 0; resize: none }
 .problem { color: var(--destructive) }
 .glyph { width: 16px; height: 16px; fill: none; stroke: currentColor; stroke-width: 1.8; stroke-linecap: round; stroke-linejoin: round }

@@ -1,6 +1,7 @@
 // The inspector's fields for a block's words.
 import icons { Icon }
 import uploads
+import widgets/combobox
 import ../rules/blocks { Block, Item, Picture, Tone }
 import ../rules/links
 import ../rules/symbols { Symbol }
@@ -46,11 +47,6 @@ pub view ContentPanel(block: Block) {
         <Icon name={icons.plus}/>"Add a {kind.name}"
       </button>
     }
-    <datalist id="anchors">
-      for target in project.design.blocks {
-        <option value="#{target.anchor()}">{project.design.name_of(target)}</option>
-      }
-    </datalist>
   </div>
 }
 
@@ -149,16 +145,23 @@ view Paragraph(label: Str, text: Text, on.write: Text) {
 }
 
 view Link(label: Str, text: Text, on.write: Text) {
-  <label>
-    {label}
-    <input
-      list="anchors"
-      placeholder="example.com, or pick a block"
-      value={text}
+  live anchors = project.design.blocks.map(block => "#{block.anchor()}")
+
+  <div class="link-field">
+    <span aria-hidden="true">{label}</span>
+    <combobox.Combobox
+      aria-label={label}
+      placeholder="example.com, or # for a block"
+      text={text}
+      options={@anchors.filter(anchor => anchor.contains(text))}
+      no_options=""
       on.input={on.write(value)}
-    />
-  </label>
-  if links.problem(text, project.design.blocks) is some(problem) {
-    <p class="hint problem">{problem}</p>
-  }
+      on.pick={on.write(value)}
+    >
+      view row(anchor) { {anchor} }
+    </combobox.Combobox>
+    if links.problem(text, project.design.blocks) is some(problem) {
+      <p class="hint problem">{problem}</p>
+    }
+  </div>
 }

@@ -69,3 +69,12 @@ test "a quotation shows each of its fields, on the background that was chosen" {
   tab.type("What they said", "Yes")
   expect tab.texts(css(".quotes.tone-night .tile > *")) == ["Yes", "Al", "Vet"]
 }
+
+test "a link can be picked from the page's blocks" {
+  tab = open_tab("/")
+  tab.click("Content")
+  tab.type("Button's link", "#f")
+  expect tab.texts(css("[role=option]")) == ["#features-3", "#footer-8"]
+  tab.click("#footer-8")
+  expect tab.value("Button's link") == "#footer-8" and tab.count(css(".problem")) == 0
+}
