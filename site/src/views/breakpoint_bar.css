@@ -16,7 +16,15 @@
 
 .breakpoint:hover { background: var(--hue-soft) }
 .breakpoint[aria-pressed="true"] { background: var(--hue); color: var(--background) }
-.breakpoint b { display: block; max-width: 9em; overflow: hidden; text-overflow: ellipsis; font-size: 13px }
+
+.breakpoint b {
+  display: block;
+  max-width: 9em;
+  overflow: hidden;
+  text-overflow: ellipsis;
+  font-size: 13px;
+}
+
 .breakpoint small { display: block; color: inherit; font-size: 11px }
 
 @media (max-width: 560px) {

@@ -12,7 +12,14 @@
 }
 
 .done { width: 100%; margin-top: 10px }
-.rows { display: grid; grid-template-columns: minmax(0, 1fr) 80px 52px; align-items: center; gap: 6px 8px }
+
+.rows {
+  display: grid;
+  grid-template-columns: minmax(0, 1fr) 80px 52px;
+  align-items: center;
+  gap: 6px 8px;
+}
+
 form.rows { margin-block: 10px 8px; padding-top: 10px; border-top: 1px solid var(--border) }
 input { width: 100%; min-width: 0 }
 .named { border-inline-start: 4px solid var(--hue) }

@@ -1,4 +1,9 @@
-.export { width: min(860px, 100vw - 24px); max-width: none; --part-height: clamp(200px, 100dvh - 420px, 520px) }
+.export {
+  width: min(860px, 100vw - 24px);
+  max-width: none;
+  --part-height: clamp(200px, 100dvh - 420px, 520px);
+}
+
 .part { height: var(--part-height); padding: 0; --code-max-height: calc(var(--part-height) - 44px) }
 .overrides { max-height: var(--part-height) }
 .source { color: var(--hue) }

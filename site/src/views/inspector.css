@@ -4,9 +4,25 @@ h2 { margin: 0 auto 0 0; font-size: 16px }
 .empty { margin: 16px }
 
 .scope { position: sticky; top: 0; z-index: 1; padding: 10px 16px; background: var(--hue-soft) }
-.place { display: flex; align-items: center; gap: 6px; height: 22px; color: var(--hue); white-space: nowrap }
+
+.place {
+  display: flex;
+  align-items: center;
+  gap: 6px;
+  height: 22px;
+  color: var(--hue);
+  white-space: nowrap;
+}
+
 .place b { overflow: hidden; text-overflow: ellipsis }
-.place button { margin-inline-start: auto; color: inherit; font-size: 12px; text-decoration: underline }
+
+.place button {
+  margin-inline-start: auto;
+  color: inherit;
+  font-size: 12px;
+  text-decoration: underline;
+}
+
 .scope .hint { color: var(--foreground) }
 
 .sections { margin: 0; padding-inline: 16px }

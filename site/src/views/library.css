@@ -17,4 +17,11 @@ svg { width: 60px; height: 30px; stroke-width: 2; stroke-linecap: round; stroke-
 .shapes { fill: var(--primary-text); stroke: var(--primary-text); opacity: 0.22 }
 .lines { fill: none; stroke: var(--primary-text) }
 
-.carried { inset: auto; width: 104px; margin: 8px; box-shadow: 0 8px 24px #0004; rotate: -3deg; pointer-events: none }
+.carried {
+  inset: auto;
+  width: 104px;
+  margin: 8px;
+  box-shadow: 0 8px 24px #0004;
+  rotate: -3deg;
+  pointer-events: none;
+}

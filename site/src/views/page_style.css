@@ -8,5 +8,8 @@
   background: linear-gradient(135deg, var(--first) 58%, var(--second) 60%);
 }
 
-.swatch[aria-pressed="true"] { box-shadow: 0 0 0 2px var(--background), 0 0 0 4px var(--foreground) }
+.swatch[aria-pressed="true"] {
+  box-shadow: 0 0 0 2px var(--background), 0 0 0 4px var(--foreground);
+}
+
 label { gap: 3px }

@@ -1,4 +1,9 @@
-.rig { display: grid; grid-template: auto minmax(0, 1fr) auto / minmax(0, 1fr); justify-items: center; height: 100% }
+.rig {
+  display: grid;
+  grid-template: auto minmax(0, 1fr) auto / minmax(0, 1fr);
+  justify-items: center;
+  height: 100%;
+}
 
 @media (prefers-reduced-motion: no-preference) {
   .rig:not(.held) { transition: --frame-width 0.25s, --frame-zoom 0.25s }
@@ -33,7 +38,13 @@
   pointer-events: none;
 }
 
-.extent { width: calc(var(--frame-width) * var(--frame-zoom)); height: 3px; bottom: -3px; background: var(--hue) }
+.extent {
+  width: calc(var(--frame-width) * var(--frame-zoom));
+  height: 3px;
+  bottom: -3px;
+  background: var(--hue);
+}
+
 .device { position: relative }
 .scale { position: relative; margin: 7px 0 5px; padding-inline: 6px; background: var(--muted) }
 
@@ -48,7 +59,10 @@
   transition: box-shadow 0.15s;
 }
 
-.edge:is(:hover, .dragging)::after { box-shadow: 0 0 0 4px color-mix(in srgb, var(--hue) 25%, transparent) }
+.edge:is(:hover, .dragging)::after {
+  box-shadow: 0 0 0 4px color-mix(in srgb, var(--hue) 25%, transparent);
+}
+
 .edge:focus-visible::after { outline: 2px solid var(--ring); outline-offset: 2px }
 
 .width-field { width: 80px; padding-inline-end: 8px }

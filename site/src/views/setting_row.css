@@ -1,4 +1,12 @@
-.setting { display: grid; grid-template-columns: minmax(0, 1fr); gap: 6px; padding: 9px 16px 13px; border-top: 1px solid var(--border); outline: none }
+.setting {
+  display: grid;
+  grid-template-columns: minmax(0, 1fr);
+  gap: 6px;
+  padding: 9px 16px 13px;
+  border-top: 1px solid var(--border);
+  outline: none;
+}
+
 .title { display: flex; align-items: center; gap: 4px; min-height: 24px }
 .title b { margin-inline-end: auto; font-size: 13px; font-weight: 600; white-space: nowrap }
 .clear { width: 24px; min-width: 0; height: 24px; min-height: 0; padding: 0 }
@@ -18,7 +26,16 @@
 .origin.own { background: var(--hue); color: var(--background) }
 .origin.default { background: var(--muted); color: var(--muted-foreground) }
 
-.slider { display: grid; grid-template-columns: 1fr 52px; align-items: center; gap: 10px; --primary: var(--hue); --primary-text: var(--hue); --ring: var(--hue) }
+.slider {
+  display: grid;
+  grid-template-columns: 1fr 52px;
+  align-items: center;
+  gap: 10px;
+  --primary: var(--hue);
+  --primary-text: var(--hue);
+  --ring: var(--hue);
+}
+
 .slider input { min-width: 0; min-height: 28px; accent-color: var(--hue) }
 .amount { height: 28px; padding: 0 8px; text-align: end; font-variant-numeric: tabular-nums }
 
@@ -42,7 +59,13 @@
 .reach:not(.inherited) { border-inline-start: 3px solid var(--hue) }
 .reach:not(.inherited, :first-child) { margin-inline-start: 4px }
 .reach:not(:has(+ .inherited)) { border-radius: 0 1em 1em 0 }
-.reach[aria-current="true"] { font-weight: 700; text-decoration: underline; text-underline-offset: 2px }
+
+.reach[aria-current="true"] {
+  font-weight: 700;
+  text-decoration: underline;
+  text-underline-offset: 2px;
+}
+
 .reach span { overflow: hidden; text-overflow: ellipsis; white-space: nowrap }
 .reach :global(svg) { flex: none; width: 12px; height: 12px }
 .stream:has(.reach:nth-child(5)) :global(svg) { display: none }

@@ -1,6 +1,10 @@
 .lineup { display: flex; justify-content: center; height: 100%; padding-block: 12px 20px }
 
-.member { display: grid; grid-template: auto minmax(0, 1fr) / calc(var(--frame-width) * var(--frame-zoom)); gap: 8px }
+.member {
+  display: grid;
+  grid-template: auto minmax(0, 1fr) / calc(var(--frame-width) * var(--frame-zoom));
+  gap: 8px;
+}
 
 .legend {
   overflow: hidden;
