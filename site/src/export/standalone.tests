@@ -5,7 +5,7 @@ import ../rules/sample
 fn page_with(content: Content) -> Text {
   var design = Design()
   design.title = content.heading
-  design.cascade.rename(1, content.heading)
+  design.cascade.rename(1, "</style><script>")
   _ = design.insert(0, :invitation, content)
   html(design)
 }

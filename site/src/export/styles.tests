@@ -2,6 +2,7 @@ import ../rules/blocks { Content }
 import ../rules/cascade { Edge }
 import ../rules/design { Design }
 import ../rules/kinds { Kind }
+import ../rules/names { Name }
 import ../rules/settings { Setting }
 
 fn page_of(kinds: [Kind]) -> Design {
@@ -65,19 +66,21 @@ type Step =
   | remove(at: u8)
   | move(at: u8, to: Edge)
 
+fn unused_name(design: Design) -> Name {
+  choices: List<Name> = ["A", "B", "C", "D", "E", "F", "G"]
+  choices.first_where(name => design.cascade.breakpoints.all(it => it.name != name))
+    else panic("a page has at most six breakpoints")
+}
+
 fn take_step(edit design: Design, step: Step) {
   (slots, count) = (design.slots(), design.cascade.count())
   match step {
     :set(i, at, is_least) => {
       slot = slots[i % slots.size]
-      design.cascade.set(
-        slot,
-        at % count,
-        if is_least { slot.setting.least } else { slot.setting.most },
-      )
+      design.cascade.set(slot, at % count, if is_least { slot.setting.least } else { slot.most() })
     }
     :clear(i, at) => design.cascade.clear(slots[i % slots.size], at % count)
-    :add(edge) => _ = design.cascade.add("New", edge) catch _ {}
+    :add(edge) => _ = design.cascade.add(unused_name(design), edge) catch _ {}
     :remove(at) => if at % count > 0 { design.cascade.remove(at % count) }
     :move(at, to) => if at % count > 0 { design.cascade.move_edge(at % count, to) }
   }

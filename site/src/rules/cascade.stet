@@ -2,7 +2,9 @@
 must not panic
 
 import json { Json }
+import ./first_version { CascadeV1 }
 import ./kinds { Slot }
+import ./names { Name }
 
 // The preview can be any width from `least_width` to `most_width`.
 pub const least_width = 240
@@ -14,9 +16,9 @@ pub const most_breakpoints = 6
 // The last width that a breakpoint covers. It leaves the widest one some width to be previewed at.
 pub type Edge = Int where least_width <= it < most_width
 
-pub data Breakpoint { name: Text, max_width: Edge?, overrides: Map<Slot, Int> = Map() }
+pub data Breakpoint { name: Name, max_width: Edge?, overrides: Map<Slot, Int> = Map() }
 
-pub type Refusal = edge_taken | too_many
+pub type Refusal = name_taken | edge_taken | too_many
 
 fn Breakpoint.reaches(self, width: Int) -> Bool {
   if @max_width is some(edge) { width <= edge } else { true }
@@ -34,11 +36,18 @@ pub type Cascade { pub readonly breakpoints: List<Breakpoint> }
   claim every narrow in 0..@breakpoints.size {
     every wide in 0..narrow { @breakpoints[wide].is_wider_than(@breakpoints[narrow]) }
   }
+  // allow(slow-guard): There are at most six breakpoints.
+  claim every narrow in 0..@breakpoints.size {
+    every wide in 0..narrow { @breakpoints[wide].name != @breakpoints[narrow].name }
+  }
   claim every breakpoint in @breakpoints {
-    every slot, value in breakpoint.overrides { slot.setting.allows(value) }
+    every slot, value in breakpoint.overrides { slot.allows(value) }
   }
 
-pub Cascade is Json
+pub Cascade is Json {
+  version = 2
+  fn upgrade(take saved: CascadeV1) -> Cascade { Cascade { breakpoints: saved.mended() } }
+}
 
 // The breakpoints that a new page starts with.
 pub fn Cascade.usual() -> Cascade {
@@ -72,8 +81,8 @@ pub fn Cascade.at_width(self, width: Size) -> Size {
 }
 
 // Splits the breakpoint that covers `edge`, and returns the position of the new, narrower part.
-pub fn Cascade.add(edit self, name: Str, edge: Edge) -> Size {
-  spec is_taken = (old @breakpoints).any(it => it.max_width == edge)
+pub fn Cascade.add(edit self, name: Name, edge: Edge) -> Size {
+  spec is_taken = (old @breakpoints).any(it => it.name == name or it.max_width == edge)
   claim fails == (is_taken or old @count() == most_breakpoints)
   claim if fails { identical(self, old self) } else { @breakpoints[result].max_width == edge }
 
@@ -84,10 +93,21 @@ pub fn Cascade.add(edit self, name: Str, edge: Edge) -> Size {
     }
   }
 
+  if @breakpoints.any(it => it.name == name) { fail Refusal.name_taken }
   if @breakpoints.any(it => it.max_width == edge) { fail Refusal.edge_taken }
   if @count() == most_breakpoints { fail Refusal.too_many }
   at = @at_width(edge) + 1
   @breakpoints.insert(at, Breakpoint { name, max_width: edge })
+  prove every width: Size {
+    @at_width(width) == (old self).at_width(width) + if width <= edge { 1 } else { 0 }
+  }
+
+  prove every place in 0..@count() {
+    every slot: Slot {
+      @value(slot, place) == (old self).value(slot, if place < at { place } else { place - 1 })
+    }
+  }
+
   at
 }
 
@@ -101,9 +121,11 @@ pub fn Cascade.remove(edit self, at: Size) {
   _ = @breakpoints.remove(at)
 }
 
-pub fn Cascade.rename(edit self, at: Size, name: Str) {
+pub fn Cascade.rename(edit self, at: Size, name: Name) {
   require at < @count()
+  claim fails == any other in 0..@count() { other != at and (old @breakpoints)[other].name == name }
 
+  if (@breakpoints.find_where(it => it.name == name) else at) != at { fail Refusal.name_taken }
   @breakpoints[at].name = name
 }
 
@@ -147,7 +169,7 @@ pub fn Cascade.source(self, slot: Slot, at: Size) -> Size {
 
 pub fn Cascade.value(self, slot: Slot, at: Size) -> Int {
   require at < @count()
-  claim slot.setting.allows(result)
+  claim slot.allows(result)
 
   @override(slot, @source(slot, at)) else slot.default()
 }
@@ -195,7 +217,7 @@ spec fn Cascade.keeps_all_but(self, before: Cascade, slot: Slot, at: Size) -> Bo
 }
 
 pub fn Cascade.set(edit self, slot: Slot, at: Size, value: Int) {
-  require at < @count() and slot.setting.allows(value)
+  require at < @count() and slot.allows(value)
   claim @value(slot, at) == value and @source(slot, at) == at
   claim @keeps_wider(old self, at)
   claim @keeps_all_but(old self, slot, at)

@@ -19,8 +19,18 @@ test "breakpoints are kept widest first, and an edge belongs to the narrower one
 test "a breakpoint is refused on another's edge, or when there are six" {
   var cascade = three_widths()
   expect cascade.add("Again", 639) fails Refusal.edge_taken
-  for edge in 300..303 { _ = cascade.add("Tiny", edge) }
+  _ = cascade.add("Small", 302)
+  _ = cascade.add("Smaller", 301)
+  _ = cascade.add("Tiny", 300)
   expect cascade.add("Seventh", 800) fails Refusal.too_many
+}
+
+test "a name that another breakpoint has is refused" {
+  var cascade = three_widths()
+  expect cascade.add("Phone", 400) fails Refusal.name_taken
+  expect cascade.rename(1, "Desktop") fails Refusal.name_taken
+  expect cascade.rename(1, "Phone") fails Refusal.name_taken
+  expect cascade.rename(1, "Tablet") succeeds
 }
 
 test "an edge stops one pixel short of its neighbors" {

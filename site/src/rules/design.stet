@@ -20,7 +20,7 @@ pub type Design {
     every earlier in 0..later { @blocks[earlier].id != @blocks[later].id }
   }
 
-pub Design is Json
+pub Design is Json { is_saved = true }
 
 pub fn Design.new() -> Design { Design { cascade: Cascade.usual() } }
 

@@ -45,4 +45,11 @@ test "a saved design reads back, unless it has been made to break a rule" {
   expect json.try_decode<Design>(saved.replace("639", "1023")) is none
   expect json.try_decode<Design>(saved.replace(`"columns"},1`, `"columns"},9`)) is none
   expect json.try_decode<Design>(saved.replace(`"next_id":2`, `"next_id":1`)) is none
+  for name in ["Desktop", "Desktop ", "", "A name of twenty-one!"] {
+    expect json.try_decode<Design>(saved.replace("Tablet", name)) is none
+  }
+
+  four_columns = saved.replace(`"columns"},1`, `"columns"},4`)
+  expect json.try_decode<Design>(four_columns) is not none
+  expect json.try_decode<Design>(four_columns.replace("features", "banner")) is none
 }

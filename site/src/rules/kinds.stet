@@ -55,7 +55,15 @@ pub data Slot { block: Int, kind: Kind, setting: Setting }
 
 pub fn Slot.default(self) -> Int { default_value(@kind, @setting) }
 
-// The largest value that's worth offering. A banner has only its words and its picture to arrange.
+// A banner has only its words and its picture to arrange, so it has fewer columns than other
+// blocks.
 pub fn Slot.most(self) -> Int {
   if @kind == :banner and @setting == :columns { 2 } else { @setting.most }
+}
+
+pub fn Slot.allows(self, value: Int) -> Bool {
+  claim if result { @setting.allows(value) }
+  claim if @kind == :banner and @setting == :columns { result == (value is 1 | 2) }
+
+  @setting.least <= value <= @most()
 }

@@ -25,6 +25,21 @@ test "the page stays if the file is wrong, or if the person changes their mind" 
   expect outline_of(tab).size == 8 and tab.is_disabled("Undo")
 }
 
+test "a file with two Desktops is refused, unless it's of the first version, which is mended" {
+  tab = open_tab("/")
+  for button in ["More", "Save the design to a file"] { tab.click(button) }
+  twins = tab.downloads()[0].text().replace(`"Tablet"`, `"Desktop"`)
+  tab.add_file("new.json", "application/json", twins)
+  tab.type(css("input[type=file]"), "new.json")
+  expect tab.is_visible("new.json isn't a design that Downstream saved.")
+  tab.add_file("old.json", "application/json", twins.replace(`"stet_version":2,`, ""))
+  tab.type(css("input[type=file]"), "old.json")
+  tab.click("Replace")
+  tab.reload()
+  expect tab.texts(css(".breakpoint b")) == ["Desktop", "Unnamed", "Phone"]
+  expect stream_of(tab, "gap") == ["64px", "32px", "32px"]
+}
+
 test "a blank page takes a dropped block, and exports with no queries" {
   tab = open_tab("/")
   for button in ["More", "Start a blank page", "Replace"] { tab.click(button) }

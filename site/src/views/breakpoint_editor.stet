@@ -1,8 +1,8 @@
 // Adds, renames, moves and removes breakpoints.
 import icons
-import unicode
 import widgets/toasts
 import ../rules/cascade { Edge, least_width, most_breakpoints, most_width }
+import ../rules/names
 import ../state/project
 import ../state/workspace
 import ./icon_button { IconButton }
@@ -36,8 +36,8 @@ view Panel(on.close) {
         <input
           class="named at-{at}"
           aria-label="Name of {breakpoint.name}"
-          maxlength="20"
-          value={breakpoint.name}
+          maxlength={names.longest}
+          value="{breakpoint.name}"
           on.change={rename(at, value)}
         />
         if breakpoint.max_width is some(edge) {
@@ -84,7 +84,7 @@ view NewBreakpoint() {
     <input
       aria-label="New breakpoint's name"
       placeholder="New breakpoint"
-      maxlength="20"
+      maxlength={names.longest}
       value={edit @name}
     />
     <input aria-label="New breakpoint goes up to" inputmode="numeric" value={edit @width}/>
@@ -100,10 +100,11 @@ view NewBreakpoint() {
 // Returns the reason if the breakpoint can't be added.
 fn add(typed: Str, width: Int?) -> Text? {
   edge = Edge.of(width else 0) else return "Choose a width from {least_width} to {most_width - 1}."
-  name: Text = if typed.is_blank() { "{edge}px" } else { unicode.trim(typed) }
-  if position_of(name) is not none { return "There's already a breakpoint called {name}." }
+  wanted: Text = if names.tidy(typed).is_empty() { "{edge}px" } else { typed }
+  name = names.read(wanted) else return "A name can have up to {names.longest} characters."
   _ = project.change(it => it.cascade.add(name, edge)) catch refusal {
     return match refusal {
+      :name_taken => "There's already a breakpoint called {name}."
       :edge_taken => "A breakpoint already ends at {edge}px."
       :too_many => "A page can have up to {most_breakpoints} breakpoints."
     }
@@ -113,18 +114,13 @@ fn add(typed: Str, width: Int?) -> Text? {
   none
 }
 
-// The inspector names a value's source, so two breakpoints mustn't share a name.
 fn rename(at: Size, typed: Str) {
-  name = unicode.trim(typed)
-  if name.is_empty() or (position_of(name) else at) != at {
-    return toasts.show("Each breakpoint needs a name of its own.", kind: :warning)
-  }
-
-  project.change(it => it.cascade.rename(at, name))
+  name = names.read(typed) else return refuse_name()
+  project.change(it => it.cascade.rename(at, name)) catch _ { refuse_name() }
 }
 
-fn position_of(name: Str) -> Size? {
-  project.cascade.breakpoints.find_where(it => it.name == name)
+fn refuse_name() {
+  toasts.show("Each breakpoint needs a name of its own.", kind: :warning)
 }
 
 fn remove(at: Size) {

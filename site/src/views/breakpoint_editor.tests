@@ -40,6 +40,16 @@ test "an edge can't cross its neighbor, and a name can't be used twice" {
   expect tab.value("Name of Phone") == "Phone"
 }
 
+test "a name that differs from another only in its spaces is refused" {
+  tab = open_editor()
+  enter(tab, "Name of Tablet", "Big one")
+  enter(tab, "Name of Phone", "Big  one")
+  expect tab.has_text(css(".toast"), "Each breakpoint needs a name of its own.")
+  enter(tab, "New breakpoint's name", "Big\u{a0}one")
+  expect tab.texts(css(".panel [role=alert]")) == ["There's already a breakpoint called Big one."]
+  expect tab.texts(css(".breakpoint b")) == ["Desktop", "Big one", "Phone"]
+}
+
 test "an edge that was typed is kept after a click elsewhere" {
   tab = open_editor()
   tab.type("Phone goes up to", "500")
