@@ -84,7 +84,9 @@ pub fn Cascade.at_width(self, width: Size) -> Size {
 pub fn Cascade.add(edit self, name: Name, edge: Edge) -> Size {
   spec is_taken = (old @breakpoints).any(it => it.name == name or it.max_width == edge)
   claim fails == (is_taken or old @count() == most_breakpoints)
-  claim if fails { identical(self, old self) } else { @breakpoints[result].max_width == edge }
+  claim if fails { identical(self, old self) } else { (old self).is_without(self, result) }
+  claim if succeeds { @breakpoints[result].name == name and @breakpoints[result].max_width == edge }
+  claim if succeeds { @breakpoints[result].overrides.is_empty() }
 
   // The page looks as it did at every width.
   claim every width: Size {
@@ -115,15 +117,40 @@ pub fn Cascade.add(edit self, name: Name, edge: Edge) -> Size {
 pub fn Cascade.remove(edit self, at: Size) {
   require 0 < at < @count()
 
+  claim @is_without(old self, at)
   claim @keeps_wider(old self, at)
   claim @spares_wider_screens(old self, at)
 
+  // On any screen, the only values that change are those that came from this breakpoint.
+  claim every width: Size {
+    every slot: Slot {
+      (old self).source(slot, (old self).at_width(width)) == at
+        or @value_at_width(slot, width) == (old self).value_at_width(slot, width)
+    }
+  }
+
   _ = @breakpoints.remove(at)
+}
+
+// Whether this has all of `whole`'s breakpoints but one, with their names, edges and overrides.
+spec fn Cascade.is_without(self, whole: Cascade, at: Size) -> Bool {
+  @count() == whole.count() - 1 and every place in 0..@count() {
+    identical(@breakpoints[place], whole.breakpoints[if place < at { place } else { place + 1 }])
+  }
+}
+
+// Whether one breakpoint has become `changed`, and the others are just as they were.
+spec fn Cascade.has_replaced(self, before: Cascade, at: Size, changed: Breakpoint) -> Bool {
+  @count() == before.count() and every place in 0..@count() {
+    identical(@breakpoints[place], if place == at { changed } else { before.breakpoints[place] })
+  }
 }
 
 pub fn Cascade.rename(edit self, at: Size, name: Name) {
   require at < @count()
   claim fails == any other in 0..@count() { other != at and (old @breakpoints)[other].name == name }
+  claim if fails { identical(self, old self) }
+  claim if succeeds { @has_replaced(old self, at, Breakpoint { ..(old @breakpoints)[at], name }) }
 
   if (@breakpoints.find_where(it => it.name == name) else at) != at { fail Refusal.name_taken }
   @breakpoints[at].name = name
@@ -140,7 +167,12 @@ pub fn Cascade.edge_limits(self, at: Size) -> (Edge, Edge) {
 pub fn Cascade.move_edge(edit self, at: Size, width: Int) {
   require 0 < at < @count()
 
+  claim @has_replaced(old self, at, Breakpoint { ..(old @breakpoints)[at], max_width: @breakpoints[at].max_width })
   claim @keeps_wider(old self, @count())
+
+  // It goes just where it's asked to, unless that's out of range or would cross a neighbor.
+  claim (@breakpoints[at].max_width == width) == (least_width <= width < most_width
+    and (old self).min_width(at) <= width and (old @breakpoints)[at - 1].reaches(width + 1))
 
   (least, most) = @edge_limits(at)
   @breakpoints[at].max_width = width.clamp(least, most)
@@ -207,10 +239,18 @@ spec fn Cascade.spares_wider_screens(self, before: Cascade, at: Size) -> Bool {
   }
 }
 
+// Whether the breakpoints have the names and edges that they had.
+pub spec fn Cascade.keeps_breakpoints(self, before: Cascade) -> Bool {
+  @count() == before.count() and every at in 0..@count() {
+    @breakpoints[at].name == before.breakpoints[at].name
+      and @breakpoints[at].max_width == before.breakpoints[at].max_width
+  }
+}
+
 // Whether the breakpoints and their overrides are as they were, apart from this one override.
 spec fn Cascade.keeps_all_but(self, before: Cascade, slot: Slot, at: Size) -> Bool {
-  @count() == before.count() and every place in 0..@count() {
-    @breakpoints[place].max_width == before.breakpoints[place].max_width and every other: Slot {
+  @keeps_breakpoints(before) and every place in 0..@count() {
+    every other: Slot {
       (other == slot and place == at) or @override(other, place) == before.override(other, place)
     }
   }
@@ -218,7 +258,7 @@ spec fn Cascade.keeps_all_but(self, before: Cascade, slot: Slot, at: Size) -> Bo
 
 pub fn Cascade.set(edit self, slot: Slot, at: Size, value: Int) {
   require at < @count() and slot.allows(value)
-  claim @value(slot, at) == value and @source(slot, at) == at
+  claim @override(slot, at) == value and @value(slot, at) == value and @source(slot, at) == at
   claim @keeps_wider(old self, at)
   claim @keeps_all_but(old self, slot, at)
   claim @spares_wider_screens(old self, at)

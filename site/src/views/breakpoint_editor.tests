@@ -38,6 +38,9 @@ test "an edge can't cross its neighbor, and a name can't be used twice" {
   enter(tab, "Name of Phone", "Pad")
   expect ranges(tab) == ["Desktop 1024 and up", "Pad 1023–1023", "Phone up to 1022"]
   expect tab.value("Name of Phone") == "Phone"
+  expect stream_of(tab, "gutter") == ["56px", "36px", "20px"]
+  tab.click("Edit Phone")
+  expect origin_of(tab, "gap") == "From Pad"
 }
 
 test "a name that differs from another only in its spaces is refused" {
@@ -62,6 +65,7 @@ test "a double click removes just one breakpoint, with its overrides" {
   tab.double_click("Remove Tablet")
   expect ranges(tab) == ["Desktop 640 and up", "Phone up to 639"]
   expect stream_of(tab, "gap") == ["64px", "64px"]
+  expect stream_of(tab, "gutter") == ["56px", "20px"]
   tab.click("Undo")
   expect stream_of(tab, "gap") == ["64px", "32px", "32px"]
 }
