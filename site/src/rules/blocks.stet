@@ -30,7 +30,14 @@ pub data Block { key id: Int, kind: Kind, content: Content }
 
 pub fn Block.slot(self, setting: Setting) -> Slot { Slot { block: @id, kind: @kind, setting } }
 
-pub fn Block.slots(self) -> List<Slot> { @kind.settings().map(setting => @slot(setting)) }
+pub fn Block.slots(self) -> List<Slot> {
+  claim every slot in result { slot.block == @id and slot.kind == @kind }
+  claim every setting: Setting {
+    result.has(@slot(setting)) == kinds.has_setting(@kind, setting)
+  }
+
+  @kind.settings().map(setting => @slot(setting))
+}
 
 // What links and style rules call this block in the exported page.
 pub fn Block.anchor(self) -> Text { "{@kind.name}-{@id}" }

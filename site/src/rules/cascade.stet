@@ -85,7 +85,10 @@ pub fn Cascade.add(edit self, name: Name, edge: Edge) -> Size {
   spec is_taken = (old @breakpoints).any(it => it.name == name or it.max_width == edge)
   claim fails == (is_taken or old @count() == most_breakpoints)
   claim if fails { identical(self, old self) } else { (old self).is_without(self, result) }
-  claim if succeeds { @breakpoints[result].name == name and @breakpoints[result].max_width == edge }
+  claim if succeeds {
+    @breakpoints[result].name == name and @breakpoints[result].max_width == edge
+  }
+
   claim if succeeds { @breakpoints[result].overrides.is_empty() }
 
   // The page looks as it did at every width.
@@ -150,7 +153,9 @@ pub fn Cascade.rename(edit self, at: Size, name: Name) {
   require at < @count()
   claim fails == any other in 0..@count() { other != at and (old @breakpoints)[other].name == name }
   claim if fails { identical(self, old self) }
-  claim if succeeds { @has_replaced(old self, at, Breakpoint { ..(old @breakpoints)[at], name }) }
+  claim if succeeds {
+    @has_replaced(old self, at, Breakpoint { ..(old @breakpoints)[at], name })
+  }
 
   if (@breakpoints.find_where(it => it.name == name) else at) != at { fail Refusal.name_taken }
   @breakpoints[at].name = name
@@ -167,12 +172,18 @@ pub fn Cascade.edge_limits(self, at: Size) -> (Edge, Edge) {
 pub fn Cascade.move_edge(edit self, at: Size, width: Int) {
   require 0 < at < @count()
 
-  claim @has_replaced(old self, at, Breakpoint { ..(old @breakpoints)[at], max_width: @breakpoints[at].max_width })
+  claim @has_replaced(old self, at, Breakpoint {
+    ..(old @breakpoints)[at],
+    max_width: @breakpoints[at].max_width,
+  })
+
   claim @keeps_wider(old self, @count())
 
   // It goes just where it's asked to, unless that's out of range or would cross a neighbor.
-  claim (@breakpoints[at].max_width == width) == (least_width <= width < most_width
-    and (old self).min_width(at) <= width and (old @breakpoints)[at - 1].reaches(width + 1))
+  claim (@breakpoints[at].max_width == width)
+    == (least_width <= width < most_width
+      and (old self).min_width(at) <= width
+      and (old @breakpoints)[at - 1].reaches(width + 1))
 
   (least, most) = @edge_limits(at)
   @breakpoints[at].max_width = width.clamp(least, most)
@@ -278,7 +289,49 @@ pub fn Cascade.clear(edit self, slot: Slot, at: Size) {
 
 // Gives another block the same overrides for this slot's setting.
 pub fn Cascade.copy_overrides(edit self, slot: Slot, block: Int) {
+  claim @keeps_breakpoints(old self)
+  claim every at in 0..@count() {
+    every other: Slot {
+      @override(other, at)
+        == (old self).override(if other == (Slot { ..slot, block }) { slot } else { other }, at)
+    }
+  }
+
+  twin = Slot { ..slot, block }
   for at in 0..@count() {
-    if @override(slot, at) is some(value) { @set(Slot { ..slot, block }, at, value) }
+    invariant @keeps_breakpoints(old self)
+    invariant every place in 0..@count() {
+      every other: Slot {
+        @override(other, place)
+          == (old self).override(if other == twin and place < at { slot } else { other }, place)
+      }
+    }
+
+    if @override(slot, at) is some(value) { @set(twin, at, value) } else { @clear(twin, at) }
+  }
+}
+
+// Clears all of a block's overrides, at every breakpoint.
+pub fn Cascade.forget(edit self, block: Int) {
+  claim @has_no_overrides_for(block)
+  claim @keeps_other_blocks(old self, block)
+
+  for edit breakpoint in @breakpoints {
+    breakpoint.overrides.retain((slot, _) => slot.block != block)
+  }
+}
+
+pub spec fn Cascade.has_no_overrides_for(self, block: Int) -> Bool {
+  every at in 0..@count() {
+    every slot: Slot { slot.block != block or @override(slot, at) is none }
+  }
+}
+
+// Whether the breakpoints and their overrides are as they were, apart from this block's overrides.
+pub spec fn Cascade.keeps_other_blocks(self, before: Cascade, block: Int) -> Bool {
+  @keeps_breakpoints(before) and every at in 0..@count() {
+    every slot: Slot {
+      slot.block == block or @override(slot, at) == before.override(slot, at)
+    }
   }
 }

@@ -30,10 +30,30 @@ pub fn Design.block(self, id: Int) -> Block? { @blocks.first_where(block => bloc
 
 pub fn Design.slots(self) -> List<Slot> { @blocks.flat_map(block => block.slots()) }
 
+// Whether the page's title, colors and lettering are as they were.
+spec fn Design.keeps_style(self, before: Design) -> Bool {
+  @title == before.title and @theme == before.theme and @typeface == before.typeface
+}
+
+spec fn Design.blocks_besides(self, id: Int) -> [Block] { @blocks.filter(block => block.id != id) }
+
+// Whether nothing has changed but this block. The others have their order, content and overrides.
+spec fn Design.keeps_all_but(self, before: Design, id: Int) -> Bool {
+  @keeps_style(before)
+    and @blocks_besides(id) == before.blocks_besides(id)
+    and @cascade.keeps_other_blocks(before.cascade, id)
+}
+
 // Returns the new block's id.
 pub fn Design.insert(edit self, position: Size, kind: Kind, take content: Content) -> Int {
   require position <= @blocks.size
+  claim (old self).position(result) is none
+  claim @blocks[position] == Block { id: result, kind, content: old content }
+  claim @cascade.has_no_overrides_for(result)
+  claim @keeps_all_but(old self, result)
 
+  // A file may have overrides for an id that no block has had yet.
+  @cascade.forget(@next_id)
   @blocks.insert(position, Block { id: @next_id, kind, content })
   @next_id += 1
   @next_id - 1
@@ -41,29 +61,65 @@ pub fn Design.insert(edit self, position: Size, kind: Kind, take content: Conten
 
 // Puts a copy just after a block, with all its overrides, and returns the copy's id.
 pub fn Design.duplicate(edit self, id: Int) -> Int? {
+  claim if (old self).position(id) is some(position) {
+    result is some(twin)
+      and (old self).position(twin) is none
+      and @keeps_all_but(old self, twin)
+      and @blocks[position + 1] == Block { ..(old @blocks)[position], id: twin }
+      and are_copied(@cascade, (old @blocks)[position].slots(), twin)
+  } else {
+    result is none and identical(self, old self)
+  }
+
   position = try @position(id)
   original = copy @blocks[position]
   twin = @insert(position + 1, original.kind, original.content)
-  for slot in original.slots() { @cascade.copy_overrides(slot, twin) }
+  slots = original.slots()
+  for done, slot in slots {
+    invariant are_copied(@cascade, slots[..done], twin)
+
+    @cascade.copy_overrides(slot, twin)
+  }
+
   twin
 }
 
-pub fn Design.remove(edit self, id: Int) {
-  position = @position(id) else return
-  removed = @blocks.remove(position)
-  for at in 0..@cascade.count() {
-    for slot in removed.slots() { @cascade.clear(slot, at) }
+spec fn are_copied(cascade: Cascade, slots: [Slot], twin: Int) -> Bool {
+  every slot in slots {
+    every at in 0..cascade.count() {
+      cascade.override(Slot { ..slot, block: twin }, at) == cascade.override(slot, at)
+    }
   }
+}
+
+pub fn Design.remove(edit self, id: Int) {
+  claim @position(id) is none and @cascade.has_no_overrides_for(id)
+  claim @keeps_all_but(old self, id)
+
+  @blocks.retain(block => block.id != id)
+  @cascade.forget(id)
 }
 
 // Moves a block so that `position` others come before it, or all of them if there are fewer.
 pub fn Design.move(edit self, id: Int, position: Size) {
+  claim @blocks.size == old @blocks.size
+  claim if (old self).block(id) is some(moved) { @blocks[min(position, @blocks.size - 1)] == moved }
+  claim @keeps_all_but(old self, id) and identical(@cascade, old @cascade)
+
   from = @position(id) else return
   moved = @blocks.remove(from)
+  prove identical(@blocks_besides(id), (old self).blocks_besides(id))
   @blocks.insert(min(position, @blocks.size), moved)
 }
 
 pub fn Design.set_content(edit self, id: Int, take content: Content) {
+  claim @blocks.size == old @blocks.size
+  claim if (old self).position(id) is some(position) {
+    @blocks[position] == Block { ..(old @blocks)[position], content: old content }
+  }
+
+  claim @keeps_all_but(old self, id) and identical(@cascade, old @cascade)
+
   position = @position(id) else return
   @blocks[position].content = content
 }

@@ -39,6 +39,19 @@ test "a removed block leaves no overrides behind" {
   expect design.cascade == Design().cascade
 }
 
+test "removing a block spares the overrides of another of its kind" {
+  var design = one_row()
+  _ = design.duplicate(1)
+  design.remove(1)
+  expect phone_columns(design) == [1]
+}
+
+test "a new block doesn't pick up overrides that a file had for its id" {
+  var design = json.decode<Design>(json.encode(one_row()).replace(`"block":1`, `"block":2`))
+  expect design.insert(1, :features, Content {}) == 2
+  expect phone_columns(design) == [3, 3]
+}
+
 test "a saved design reads back, unless it has been made to break a rule" {
   saved = json.encode(one_row())
   expect json.try_decode<Design>(saved) == one_row()
