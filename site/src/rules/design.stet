@@ -1,4 +1,6 @@
 // Everything about the page that's being built.
+must not panic
+
 import json { Json }
 import ./blocks { Block, Content }
 import ./cascade { Cascade }
@@ -44,13 +46,19 @@ spec fn Design.keeps_all_but(self, before: Design, id: Int) -> Bool {
     and @cascade.keeps_other_blocks(before.cascade, id)
 }
 
-// Returns the new block's id.
-pub fn Design.insert(edit self, position: Size, kind: Kind, take content: Content) -> Int {
+// Returns the new block's id, or none if the ids have run out, as they can in a design from a file.
+pub fn Design.insert(edit self, position: Size, kind: Kind, take content: Content) -> Int? {
   require position <= @blocks.size
-  claim (old self).position(result) is none
-  claim @blocks[position] == Block { id: result, kind, content: old content }
-  claim @cascade.has_no_overrides_for(result)
-  claim @keeps_all_but(old self, result)
+  claim if result is some(id) {
+    (old self).position(id) is none
+      and @blocks[position] == Block { id, kind, content: old content }
+      and @cascade.has_no_overrides_for(id)
+      and @keeps_all_but(old self, id)
+  } else {
+    old @next_id == Int.max_value() and identical(self, old self)
+  }
+
+  if @next_id == Int.max_value() { return none }
 
   // A file may have overrides for an id that no block has had yet.
   @cascade.forget(@next_id)
@@ -61,19 +69,19 @@ pub fn Design.insert(edit self, position: Size, kind: Kind, take content: Conten
 
 // Puts a copy just after a block, with all its overrides, and returns the copy's id.
 pub fn Design.duplicate(edit self, id: Int) -> Int? {
-  claim if (old self).position(id) is some(position) {
-    result is some(twin)
+  claim if result is some(twin) {
+    (old self).position(id) is some(position)
       and (old self).position(twin) is none
       and @keeps_all_but(old self, twin)
       and @blocks[position + 1] == Block { ..(old @blocks)[position], id: twin }
       and are_copied(@cascade, (old @blocks)[position].slots(), twin)
   } else {
-    result is none and identical(self, old self)
+    (@position(id) is none or old @next_id == Int.max_value()) and identical(self, old self)
   }
 
   position = try @position(id)
   original = copy @blocks[position]
-  twin = @insert(position + 1, original.kind, original.content)
+  twin = try @insert(position + 1, original.kind, original.content)
   slots = original.slots()
   for done, slot in slots {
     invariant are_copied(@cascade, slots[..done], twin)

@@ -7,7 +7,7 @@ import ./workspace
 
 pub fn insert(kind: Kind, position: Size) {
   place = min(position, project.design.blocks.size)
-  workspace.go_to_block(project.change(it => it.insert(place, kind, templates.content_for(kind))))
+  show_added(project.change(it => it.insert(place, kind, templates.content_for(kind))))
 }
 
 // Adds a block after the selected one, or else at the end.
@@ -22,7 +22,12 @@ pub fn move(id: Int, position: Size) {
 
 pub fn duplicate_selected() {
   id = workspace.selected?.id else return
-  if project.change(it => it.duplicate(id)) is some(twin) { workspace.go_to_block(twin) }
+  show_added(project.change(it => it.duplicate(id)))
+}
+
+fn show_added(added: Int?) {
+  id = added else return toasts.show("This design can't take any more blocks.", kind: :error)
+  workspace.go_to_block(id)
 }
 
 // Nothing is selected afterward, so a second press can't delete a second block.

@@ -1,5 +1,7 @@
+import json
 import test_tabs { css, open_tab }
 import ../helpers { outline_of, stream_of }
+import ../rules/design { Design }
 
 with test_tabs
 
@@ -20,6 +22,17 @@ test "a deleted block comes back with its overrides, which the outline counts" {
   expect outline_of(tab)[..2] == ["Navigation", "Feature row"] and tab.count(css(".banner")) == 0
   tab.click("Undo")
   expect tab.texts(css(".entry[aria-current=true] .mark")) == ["4", "3"]
+}
+
+test "a design that has run out of ids refuses another block, and says so" {
+  tab = open_tab("/")
+  saved = json.encode(Design()).replace(`"next_id":1`, `"next_id":9223372036854775806`)
+  tab.add_file("worn.json", "application/json", saved)
+  tab.type(css("input[type=file]"), "worn.json")
+  for button in ["Replace", "Add Banner", each("Add Footer", "Duplicate")] { tab.click(button) }
+  expect tab.is_visible("This design can't take any more blocks.")
+  tab.reload()
+  expect outline_of(tab) == ["Banner"]
 }
 
 test "the outline scrolls the preview to a block, and moves it" {
