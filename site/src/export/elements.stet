@@ -97,6 +97,8 @@ fn plan(item: Item, content: Content) -> Element {
 
 // `Url.picture` refuses any address that would load something from elsewhere.
 fn image(content: Content) -> Element? {
+  claim if result is some(:image(address, _)) { address.starts_with("data:image/") }
+
   picture = try content.picture
   :image(try Url.picture(picture.address), picture.description)
 }

@@ -3,6 +3,8 @@ import ./blocks { Block }
 // Turns what someone typed as a link into an address, or none if it isn't safe to publish. People
 // leave the scheme off, and a browser would then look for "example.com" as a file beside the page.
 pub fn address(typed: Str) -> Href? {
+  claim if result is some(href) { is_safe_link(href) }
+
   text = typed.trim()
   if text.is_empty() { return safe_href("#") }
   if text.starts_with("#") or text.starts_with("/") or text.has(':') { return safe_href(text) }
