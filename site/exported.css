@@ -10,7 +10,7 @@
 .inner :where(h1, h2), .name, .amount { font: 700 var(--heading-size)/1.08 var(--heading-font); }
 .inner :where(h1, h2), .name, .amount { letter-spacing: -0.02em; text-wrap: balance; }
 .inner h3 { font: 700 1.35em/1.2 var(--heading-font); }
-.intro:not(:last-child) { margin-bottom: 2.4em; }
+.intro + .grid { margin-top: 2.4em; }
 .intro > * + * { margin-top: 0.9em; }
 .action { display: inline-block; padding: 0.75em 1.5em; border-radius: 2em; }
 .action { background: var(--highlight); color: var(--on-highlight); }

@@ -1,6 +1,7 @@
 #!/usr/bin/env python3
 """Opens the built editor in Chromium, exports its sample, and checks that the exported file is laid
-out just as the preview is. The comparison itself is in export_matches_preview/check.html."""
+out just as the preview is. Then changes every setting of every block, and checks that both are
+drawn with those values. The checks themselves are in export_matches_preview/check.html."""
 import http.server
 import os
 import pathlib
@@ -12,7 +13,7 @@ import sys
 import tempfile
 import threading
 
-CHECK = pathlib.Path(__file__).with_suffix("") / "check.html"
+CHECKS = {f"/{file.name}": str(file) for file in pathlib.Path(__file__).with_suffix("").iterdir()}
 verdicts = queue.Queue()
 
 
@@ -21,7 +22,7 @@ class Handler(http.server.SimpleHTTPRequestHandler):
         super().__init__(*args, directory=os.environ["SITE"])
 
     def translate_path(self, path):
-        return str(CHECK) if path == "/check.html" else super().translate_path(path)
+        return CHECKS.get(path) or super().translate_path(path)
 
     def do_POST(self):
         verdict = self.rfile.read(int(self.headers["Content-Length"])).decode()

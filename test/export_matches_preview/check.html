@@ -2,6 +2,9 @@
 <iframe id="editor" src="/" width="1400" height="900"></iframe>
 <iframe id="exported" height="9000"></iframe>
 <script type="module">
+import { effects } from "/effects.js";
+import { blocks, breakpoints, edits, rounds } from "/rounds.js";
+
 const [editor, exported] = document.querySelectorAll("iframe");
 
 // The number of features in a row, on each side of each of the sample's edges.
@@ -16,18 +19,26 @@ async function until(condition) {
 
 const control = selector => until(() => editor.contentDocument.querySelector(selector));
 
-async function exportPage() {
+const labeled = label => control(`[aria-label='${label}']`);
+
+function enter(field, value) {
+  field.value = value;
+  for (const type of ["input", "change"]) field.dispatchEvent(new Event(type, { bubbles: true }));
+}
+
+async function loadExport() {
   let file;
   editor.contentWindow.URL.createObjectURL = blob => (file = blob, "data:,");
   (await control(".top-bar .primary")).click();
   const download = await control("dialog .primary");
-  return (await until(() => (download.click(), file))).text();
+  exported.srcdoc = await (await until(() => (download.click(), file))).text();
+  await new Promise(resolve => exported.onload = resolve);
+  (await control("dialog footer button")).click();
+  await until(() => !download.isConnected);
 }
 
 async function previewAt(width) {
-  const field = await control("[aria-label='Preview width']");
-  field.value = width;
-  for (const type of ["input", "change"]) field.dispatchEvent(new Event(type, { bubbles: true }));
+  enter(await labeled("Preview width"), width);
   (await control(".scroller")).style.scrollbarWidth = "none";
   const [rig, page] = [await control(".rig"), await control(".page")];
   await until(() => page.offsetWidth === width && rig.getAnimations().length === 0);
@@ -47,21 +58,70 @@ function compare(preview, page, width) {
     }
   });
 
-  const tops = [...page.querySelectorAll(".features .tile")].map(tile => tile.offsetTop);
-  const columns = tops.filter(top => top === tops[0]).length;
-  if (columns !== columnsAt[width]) throw `at ${width}px, the export has ${columns} columns`;
   if (page.scrollWidth > width) throw `at ${width}px, the export scrolls sideways`;
+}
+
+async function checkSample() {
+  await loadExport();
+  const page = exported.contentDocument.body;
+  for (const width of Object.keys(columnsAt).map(Number)) {
+    exported.width = width;
+    compare(await previewAt(width), page, width);
+    const tops = [...page.querySelectorAll(".features .tile")].map(tile => tile.offsetTop);
+    const columns = tops.filter(top => top === tops[0]).length;
+    if (columns !== columnsAt[width]) throw `at ${width}px, the export has ${columns} columns`;
+  }
+}
+
+// The widest goes first, so an edit that reached a wider breakpoint would spoil a value there.
+async function makeEdits(round) {
+  for (const [at, breakpoint] of breakpoints.entries()) {
+    await previewAt(breakpoint.widths[0]);
+    for (const block of blocks) {
+      (await labeled(`Select ${block.name}`)).click();
+      await until(() => editor.contentDocument.querySelector(".inspector h2").innerText === block.name);
+      const offered = editor.contentDocument.querySelectorAll(".setting").length;
+      if (offered !== block.settings.length) throw `${block.name} has ${offered} settings`;
+      for (const [setting, value] of edits(round, block, at)) {
+        const field = await control(
+          `[aria-label='${setting} in pixels'], [aria-label='${setting}: ${value}']`);
+        if (field.matches("input")) enter(field, value); else field.click();
+      }
+    }
+  }
+}
+
+function expectEffects(page, round, at, where) {
+  const sections = page.querySelectorAll(".block");
+  for (const [position, block] of blocks.entries()) {
+    for (const [setting, value] of edits(round, block, at)) {
+      const readings = effects[setting](sections[position]);
+      if (readings.length === 0 || readings.some(reading => reading !== value)) {
+        throw `${where}, ${block.name}'s ${setting} is set to ${value}, but drawn as [${readings}]`;
+      }
+    }
+  }
+}
+
+async function checkRound(round) {
+  await makeEdits(round);
+  await loadExport();
+  const page = exported.contentDocument.body;
+  for (const [at, { name, widths }] of breakpoints.entries()) {
+    for (const width of widths) {
+      exported.width = width;
+      const preview = await previewAt(width);
+      expectEffects(page, round, at, `in the export on ${name}, at ${width}px`);
+      expectEffects(preview, round, at, `in the preview on ${name}, at ${width}px`);
+      compare(preview, page, width);
+    }
+  }
 }
 
 async function check() {
   await control(".banner");
-  exported.srcdoc = await exportPage();
-  await new Promise(resolve => exported.onload = resolve);
-  for (const width of Object.keys(columnsAt).map(Number)) {
-    exported.width = width;
-    compare(await previewAt(width), exported.contentDocument.body, width);
-  }
-
+  await checkSample();
+  for (const round of rounds) await checkRound(round);
   return "ok";
 }
 

@@ -70,6 +70,14 @@ test "all of a block's overrides at one breakpoint can be cleared together" {
   expect stream_of(tab, "gutter") == ["56px", "56px", "20px"]
 }
 
+test "nothing but the gap comes between a banner's words and the picture below them" {
+  tab = open_tab("/")
+  tab.click("Edit Phone")
+  tab.type("Gap", "0")
+  words = tab.bounding_box(css(".banner .intro"))
+  expect tab.bounding_box(css(".banner .picture")).y == words.y + words.height
+}
+
 test "the banner is drawn with the spacing and the order that were set" {
   tab = open_tab("/")
   tab.click("Edit Phone")
