@@ -65,6 +65,8 @@ type Step =
   | add(Edge)
   | remove(at: u8)
   | move(at: u8, to: Edge)
+  | duplicate(block: u8)
+  | delete(block: u8)
 
 fn unused_name(design: Design) -> Name {
   choices: List<Name> = ["A", "B", "C", "D", "E", "F", "G"]
@@ -83,6 +85,10 @@ fn take_step(edit design: Design, step: Step) {
     :add(edge) => _ = design.cascade.add(unused_name(design), edge) catch _ {}
     :remove(at) => if at % count > 0 { design.cascade.remove(at % count) }
     :move(at, to) => if at % count > 0 { design.cascade.move_edge(at % count, to) }
+    :duplicate(i) => _ = design.duplicate(design.blocks[i % design.blocks.size].id)
+    :delete(i) => if design.blocks.size > 1 {
+      design.remove(design.blocks[i % design.blocks.size].id)
+    }
   }
 }
 

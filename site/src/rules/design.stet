@@ -5,6 +5,7 @@ import json { Json }
 import ./blocks { Block, Content }
 import ./cascade { Cascade }
 import ./kinds { Kind, Slot }
+import ./settings { Setting }
 import ./themes { Theme, Typeface }
 
 pub type Design {
@@ -26,11 +27,30 @@ pub Design is Json { is_saved = true }
 
 pub fn Design.new() -> Design { Design { cascade: Cascade.usual() } }
 
-pub fn Design.position(self, id: Int) -> Size? { @blocks.find_where(block => block.id == id) }
+pub fn Design.position(self, id: Int) -> Size? {
+  claim every at in 0..@blocks.size { (@blocks[at].id == id) == (result == at) }
+
+  @blocks.find_where(block => block.id == id)
+}
 
 pub fn Design.block(self, id: Int) -> Block? { @blocks.first_where(block => block.id == id) }
 
-pub fn Design.slots(self) -> List<Slot> { @blocks.flat_map(block => block.slots()) }
+// Every setting of every block, which is what the export gives values to.
+pub fn Design.slots(self) -> List<Slot> {
+  claim every block in @blocks {
+    every setting: Setting {
+      if kinds.has_setting(block.kind, setting) { result.has(block.slot(setting)) }
+    }
+  }
+
+  @blocks.flat_map(block => block.slots())
+}
+
+// Style rules name a block by its anchor, so two that shared one would get each other's values.
+pub proof fn anchors_differ(design: Design, first: Size, second: Size) {
+  require first < second < design.blocks.size
+  claim design.blocks[first].anchor() != design.blocks[second].anchor()
+}
 
 // Whether the page's title, colors and lettering are as they were.
 spec fn Design.keeps_style(self, before: Design) -> Bool {
@@ -111,7 +131,10 @@ pub fn Design.remove(edit self, id: Int) {
 // Moves a block so that `position` others come before it, or all of them if there are fewer.
 pub fn Design.move(edit self, id: Int, position: Size) {
   claim @blocks.size == old @blocks.size
-  claim if (old self).block(id) is some(moved) { @blocks[min(position, @blocks.size - 1)] == moved }
+  claim if (old self).position(id) is some(was) {
+    @blocks[min(position, @blocks.size - 1)] == (old @blocks)[was]
+  }
+
   claim @keeps_all_but(old self, id) and identical(@cascade, old @cascade)
 
   from = @position(id) else return

@@ -52,6 +52,10 @@ test "a new block doesn't pick up overrides that a file had for its id" {
   expect phone_columns(design) == [3, 3]
 }
 
+test "any design reads back as it was saved" (design: Design) {
+  expect json.try_decode<Design>(json.encode(design)) == design
+}
+
 test "a saved design reads back, unless it has been made to break a rule" {
   saved = json.encode(one_row())
   expect json.try_decode<Design>(saved) == one_row()
