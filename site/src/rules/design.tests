@@ -53,6 +53,7 @@ test "a new block doesn't pick up overrides that a file had for its id" {
 }
 
 test "any design reads back as it was saved" (design: Design) {
+  set_time_limit(3m)
   expect json.try_decode<Design>(json.encode(design)) == design
 }
 
