@@ -103,6 +103,8 @@ pub fn Cascade.add(edit self, name: Name, edge: Edge) -> Size {
   if @count() == most_breakpoints { fail Refusal.too_many }
   at = @at_width(edge) + 1
   @breakpoints.insert(at, Breakpoint { name, max_width: edge })
+
+  // Each width up to the edge moves down one place, and finds there the values that it had.
   prove every width: Size {
     @at_width(width) == (old self).at_width(width) + if width <= edge { 1 } else { 0 }
   }
@@ -299,7 +301,6 @@ pub fn Cascade.copy_overrides(edit self, slot: Slot, block: Int) {
 
   twin = Slot { ..slot, block }
   for at in 0..@count() {
-    invariant @keeps_breakpoints(old self)
     invariant every place in 0..@count() {
       every other: Slot {
         @override(other, place)

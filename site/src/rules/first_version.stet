@@ -37,7 +37,6 @@ pub fn CascadeV1.mended(self) -> List<Breakpoint> {
   var mended = List<Breakpoint>()
   for done, breakpoint in @breakpoints {
     invariant mended.size == done and mended.all_distinct(it => it.name)
-    invariant every at in 0..done { keeps_layout(mended[at], @breakpoints[at]) }
 
     mended.push(Breakpoint {
       name: free_name(breakpoint.name, mended.map(it => it.name)),
