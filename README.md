@@ -20,24 +20,50 @@ Ctrl+K or ⌘K lists the commands and their keys. The ⋯ menu saves the design 
 
 ## The rules that it keeps
 
-These are **proved** of the code in site/src/rules, for every design:
+These are **proved** of the code in site/src/rules, for every design.
+
+Values and where they come from:
 
 - Every whole-pixel width belongs to exactly one breakpoint.
 - A breakpoint has the next wider one's value, unless it overrides it.
-- Setting or clearing an override, or removing a breakpoint, changes no value on any wider screen. Setting or clearing one leaves all the other overrides as they were.
+- Setting or clearing an override changes no value on any wider screen, and leaves all the other overrides as they were.
 - Clearing an override restores the inherited value. At the widest breakpoint, that's the block's default.
-- Adding a breakpoint changes no value at any width.
 - The source that's worked out for an inherited value is the nearest wider breakpoint that sets it, or else the widest.
-- The values chosen for export at a narrower breakpoint are exactly those that differ from the next wider one's. So an override that repeats what it inherits is left out.
+- Every value is within its setting's range, and a banner has one column or two.
+
+Breakpoints and blocks:
+
+- No two breakpoints have the same name, and no two blocks have the same id or the same name in the export.
+- Adding, removing, renaming or moving a breakpoint leaves every other one's name, edge and overrides alone. Renaming or moving one keeps its own overrides too.
+- Adding a breakpoint changes no value at any width. Removing one changes only the values that came from it, and so none on a wider screen.
+- Adding, copying, moving, rewording or deleting a block leaves the other blocks' order, content and overrides alone.
+- A new block has no overrides, a copy has its original's, and a deleted block leaves none behind.
+- None of those changes panics, if it's given a position that exists and a value that's in range.
+- Mending the breakpoints of a design from the first version keeps every edge and override, except that a banner's columns are cut to two.
+
+The export:
+
+- Every setting of every block is listed for export.
+- The values chosen at a narrower breakpoint are exactly those that differ from the next wider one's. So an override that repeats what it inherits is left out.
 - If those values are read as a browser reads them, where the last match wins, each width gets the values that were designed for it.
+- The address that's chosen for a link is a web, mail or phone address, or one on the same site. The one for a picture, in site/src/export, is a `data:` address.
+
+The proofs stop at those values. They say nothing of the text that's exported, of what a browser draws, or of what the controls pass to the rules.
+
+These are **checked at run time**:
+
+- A design that's read from a file or from the browser has to have ordered edges, good names, values in range and distinct ids, or it's refused.
+- A typed name is checked for its length and its spacing.
+- A control has to pass a position that exists and a value that's in range. If one didn't, that event would panic and change nothing.
 
 These are **only tested**:
 
-- That the controls edit the breakpoint that's on show, and that the inspector and the export dialog show what the rules worked out.
-- Listing every block's settings for the export, and writing the chosen values as CSS. A test reads that text back after random edits.
-- That the export is laid out as the preview is. A script compares the sample's two layouts in Chromium, on both sides of each edge.
-- That typed text and links can't put markup or a script in the export.
-- Dragging, Undo, saving, files, pictures and working in two tabs.
+- That the controls edit the breakpoint that's on show, and that the inspector and the export dialog show what the rules worked out. One test compares the inspector's Gap with a plain model, through four fixed sessions of random edits.
+- Writing the chosen values as CSS. A test reads that text back after random edits.
+- That each setting has its effect, and that the export is laid out as the preview is. A script changes every setting of each of the sample's eight blocks, and measures both pages in Chromium, on both sides of each edge.
+- That the export has no script and loads nothing. Tests put hostile text in every field of every kind of block, including a picture's address and description, and allow only the tags, attributes and addresses on a list.
+- That a saved design reads back the same, that names are tidied, and which names an old design is given.
+- Dragging, Undo, files, pictures and working in two tabs.
 
 ## Where the brief is silent
 
@@ -47,6 +73,9 @@ These are **only tested**:
 - A hidden block's other differences are still exported, since a narrower width may show it again and inherit them.
 - Moving a breakpoint's edge hands widths to its wider neighbor or takes them from it, and changes neither's values. Removing a breakpoint discards its overrides, so narrower ones stop inheriting them.
 - A page has up to six breakpoints, and can be previewed from 240 to 2560 pixels.
+- A breakpoint's name has 1 to 20 characters. Names that differ only in their spacing count as the same. Other look-alikes, such as letters from two alphabets, don't.
+- A design that the first version saved is mended as it's opened. A blank or repeated name becomes "Unnamed", a long one is cut short, and a banner gets at most two columns. The first version can't open what this one saves.
+- A block's id is never used again. If a file's ids have run out, the design still opens, but takes no more blocks.
 - A reload, or a change in another tab, clears the history that Undo uses.
 
 ## The code
