@@ -60,6 +60,15 @@ test "an edge that was typed is kept after a click elsewhere" {
   expect ranges(tab)[2] == "Phone up to 500"
 }
 
+test "a click that also sends a typed edge edits the breakpoint that the inspector named" {
+  tab = open_editor()
+  tab.click("Edit Phone")
+  tab.type("Phone goes up to", "380")
+  expect tab.is_visible("Editing Phone")
+  tab.click("Visibility: Hidden")
+  expect stream_of(tab, "visibility") == ["Shown", "Shown", "Hidden"]
+}
+
 test "a double click removes just one breakpoint, with its overrides" {
   tab = open_editor()
   tab.double_click("Remove Tablet")
