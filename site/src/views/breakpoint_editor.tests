@@ -69,6 +69,23 @@ test "a click that also sends a typed edge edits the breakpoint that the inspect
   expect stream_of(tab, "visibility") == ["Shown", "Shown", "Hidden"]
 }
 
+test "no name or edge, however far it moves, changes which breakpoint is being edited" {
+  tab = open_editor()
+  editing = each(0..3)
+  tab.click(css(".breakpoint.at-{editing}"))
+  for field in ["Phone goes up to", "Tablet goes up to"] {
+    for typed in ["9999", "0"] {
+      enter(tab, field, typed)
+      expect tab.is_visible(css(".scope.at-{editing}"))
+    }
+  }
+
+  for name in ["Desktop", "Tablet", "Phone"] {
+    enter(tab, "Name of {name}", "My {name}")
+    expect tab.is_visible(css(".scope.at-{editing}"))
+  }
+}
+
 test "a double click removes just one breakpoint, with its overrides" {
   tab = open_editor()
   tab.double_click("Remove Tablet")
