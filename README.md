@@ -71,7 +71,8 @@ These are **only tested**:
 - A new block has no overrides. The sample has some, to show how they flow.
 - An override that repeats its inherited value stays in the design, and is exported once the wider value changes.
 - A hidden block's other differences are still exported, since a narrower width may show it again and inherit them.
-- Moving a breakpoint's edge hands widths to its wider neighbor or takes them from it, and changes neither's values. Removing a breakpoint discards its overrides, so narrower ones stop inheriting them.
+- Moving a breakpoint's edge hands widths to its wider neighbor or takes them from it, and changes neither's values. If it passes the preview's width, it pushes that along, so you go on editing the same breakpoint.
+- Removing a breakpoint discards its overrides, so narrower ones stop inheriting them.
 - A page has up to six breakpoints, and can be previewed from 240 to 2560 pixels.
 - A breakpoint's name has 1 to 20 characters. A run of spaces in one becomes a single space, as a browser would draw it. Other look-alikes, such as letters from two alphabets, count as different names.
 - A design that the first version saved is mended as it's opened. A blank or repeated name becomes "Unnamed", a long one is cut short, and a banner gets at most two columns. The first version can't open what this one saves.

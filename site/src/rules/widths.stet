@@ -15,6 +15,18 @@ pub fn typical(cascade: Cascade, at: Size) -> Size {
   cascade.breakpoints[at].max_width else cascade.min_width(at)
 }
 
+// Of the widths that a breakpoint can be previewed at, the one that's nearest to `width`.
+pub fn nearest(cascade: Cascade, at: Size, width: Size) -> Size {
+  require at < cascade.count()
+  claim cascade.covers(at, result) and least_width <= result <= most_width
+  claim every other in least_width..=most_width {
+    if cascade.covers(at, other) { (result - width).abs() <= (other - width).abs() }
+  }
+
+  least = max(cascade.min_width(at), least_width)
+  width.clamp(least, cascade.breakpoints[at].max_width else most_width)
+}
+
 pub fn describe(cascade: Cascade, at: Size) -> Text {
   match (cascade.min_width(at), cascade.breakpoints[at].max_width) {
     (0, none) => "every width"

@@ -45,7 +45,7 @@ view Panel(on.close) {
             aria-label="{breakpoint.name} goes up to"
             inputmode="numeric"
             value={Int(edge)}
-            on.change={project.change(it => it.cascade.move_edge(at, value))}
+            on.change={workspace.move_edge(at, value)}
           />
           // The next row takes this one's place, so a double click would remove that too.
           <IconButton

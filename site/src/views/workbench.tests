@@ -75,6 +75,7 @@ fn Model.change(edit self, wanted: Edit) {
     :move_edge(to) => if at > 0 {
       @bands[at].edge =
         to.pixels.clamp((before.get(at + 1)?.edge else 0) + 1, before[at - 1].edge - 1)
+      @width = min(@width, @bands[at].edge)
     }
     :remove => if at > 0 { _ = @bands.remove(at) }
   }
