@@ -26,10 +26,3 @@ pub fn problem(typed: Str, page: [Block]) -> Text? {
     "There's no such block on the page."
   }
 }
-
-test "a link gets the scheme that was left off, and can't run a script" {
-  expect address(" example.com/@halo ") == "https://example.com/@halo"
-  expect address("hello@example.com") == "mailto:hello@example.com"
-  expect address("#pricing-6") == "#pricing-6"
-  expect address("javascript:alert(1)") is none
-}

@@ -1,0 +1,22 @@
+test "a link gets the scheme that was left off, and can't run a script" {
+  expect address(" example.com/@halo ") == "https://example.com/@halo"
+  expect address("hello@example.com") == "mailto:hello@example.com"
+  expect address("#pricing-6") == "#pricing-6"
+  expect address("javascript:alert(1)") is none
+}
+
+test "a colon or an at sign further on doesn't change what kind of link it is" {
+  expect address("example.com/sale?ends=18:00") == "https://example.com/sale?ends=18:00"
+  expect address("example.com?from=al@mail.org") == "https://example.com?from=al@mail.org"
+  expect address("hi@example.com?subject=Re:Halo") == "mailto:hi@example.com?subject=Re:Halo"
+}
+
+test "a pasted address loses the unseen characters around it" {
+  expect address("\u{a0}https://example.com\u{200b}") == "https://example.com"
+}
+
+test "a word or a number isn't taken for a site, and she's told so" {
+  typed = each("pricing-6", "555-0100", "https//example.com", "@halo", "Call us: 555 0100")
+  expect address(typed) is none
+  expect problem(typed, []) == "This isn't a web, mail or phone link, so it won't be exported."
+}
