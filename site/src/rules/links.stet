@@ -5,6 +5,11 @@ import ./blocks { Block }
 pub fn address(typed: Str) -> Href? {
   claim if result is some(href) { is_safe_link(href) }
 
+  // The export is one file, so a visitor is never sent to look for another beside it.
+  claim if result is some(href) {
+    href.starts_with("#") or href.starts_with("/") or may_name_scheme(href)
+  }
+
   text = typed.trim()
   if text.is_empty() { return safe_href("#") }
   if text.starts_with("#") or text.starts_with("/") or text.has(':') { return safe_href(text) }

@@ -20,3 +20,43 @@ test "a word or a number isn't taken for a site, and she's told so" {
   expect address(typed) is none
   expect problem(typed, []) == "This isn't a web, mail or phone link, so it won't be exported."
 }
+
+table Place | scheme: Str | start: Str {
+  site      | "https://"  | "example.com"
+  with_port | "https://"  | "shop.example.com:8443"
+  accented  | "https://"  | "münchen.example"
+  mailbox   | "mailto:"   | "al.b+halo@example.com"
+}
+
+table Piece | text: Str {
+  word      | "sale"
+  slash     | "/"
+  query     | "?a="
+  fragment  | "#"
+  colon     | ":"
+  at_sign   | "@"
+  dot       | "."
+  scheme    | "https://"
+}
+
+table Padding     | text: Str {
+  nothing         | ""
+  space           | " "
+  no_break_space  | "\u{a0}"
+  zero_width      | "\u{200b}"
+  direction_mark  | "\u{200e}"
+  byte_order_mark | "\u{feff}"
+}
+
+test "a link leads to the place that it starts with, with its scheme or without" (
+  place: Place,
+  rest: List<Piece>,
+  padding: Padding,
+) {
+  opening = if place == :mailbox { "?" } else { each("/", "?", "#") }
+  short = "{place.start}{opening}{rest.map(it => it.text).join("")}"
+  whole = "{place.scheme}{short}"
+  for typed in [short, whole] {
+    expect address("{padding.text}{typed}{padding.text}").map(it => "{it}") == whole
+  }
+}
