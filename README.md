@@ -46,7 +46,7 @@ The export:
 - Every setting of every block is listed for export.
 - The values chosen at a narrower breakpoint are exactly those that differ from the next wider one's. So an override that repeats what it inherits is left out.
 - If those values are read as a browser reads them, where the last match wins, each width gets the values that were designed for it.
-- The address that's chosen for a link is a web, mail or phone address, or one on the same site. The one for a picture, in site/src/export, is a `data:` address.
+- The address that's chosen for a link is a web, mail or phone address, or else starts with `#` or `/`, so it's never the name of a file beside the page. The one for a picture, in site/src/export, is a `data:` address.
 
 The proofs stop at those values. They say nothing of the text that's exported, of what a browser draws, or of what the controls pass to the rules.
 
@@ -62,6 +62,7 @@ These are **only tested**:
 - Writing the chosen values as CSS. A test reads that text back after random edits.
 - That each setting has its effect, and that the export is laid out as the preview is. A script changes every setting of each of the sample's eight blocks, and measures both pages in Chromium, on both sides of each edge.
 - That the export has no script and loads nothing. Tests put hostile text in every field of every kind of block, including a picture's address and description, and allow only the tags, attributes and addresses on a list.
+- That a link leads to the site or the mailbox that was typed, and that a good link or picture is accepted at all.
 - That a saved design reads back the same, that names are tidied, and which names an old design is given.
 - Dragging, Undo, files, pictures and working in two tabs.
 
@@ -75,6 +76,7 @@ These are **only tested**:
 - Removing a breakpoint discards its overrides, so narrower ones stop inheriting them.
 - A page has up to six breakpoints, and can be previewed from 240 to 2560 pixels.
 - A breakpoint's name has 1 to 20 characters. A run of spaces in one becomes a single space, as a browser would draw it. Other look-alikes, such as letters from two alphabets, count as different names.
+- A link with no scheme has to start with `#`, `/`, or a site or a mailbox that has a dot in it. So `pricing.html` is taken for a site, and another page of yours is `/pricing.html`.
 - A design that the first version saved is mended as it's opened. A blank or repeated name becomes "Unnamed", a long one is cut short, and a banner gets at most two columns. The first version can't open what this one saves.
 - A block's id is never used again. If a file's ids have run out, the design still opens, but takes no more blocks.
 - A reload, or a change in another tab, clears the history that Undo uses.

@@ -3,6 +3,7 @@ test "a link gets the scheme that was left off, and can't run a script" {
   expect address("hello@example.com") == "mailto:hello@example.com"
   expect address("#pricing-6") == "#pricing-6"
   expect address("javascript:alert(1)") is none
+  expect address("user1:secret@example.com/") is none
 }
 
 test "a colon or an at sign further on doesn't change what kind of link it is" {
