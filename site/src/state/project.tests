@@ -1,5 +1,5 @@
 import test_tabs { css, open_blank_tab, open_tab }
-import ../helpers { stream_of }
+import ../helpers { outline_of, stream_of }
 
 with test_tabs
 
@@ -36,6 +36,19 @@ test "a tab that missed another's save doesn't save over it" {
   tab.click("Columns: 1")
   tab.reload()
   expect tab.is_visible("Real waves") and stream_of(tab, "columns") == ["1", "1", "1"]
+}
+
+test "a tab whose save failed doesn't go on to erase what another tab has saved" {
+  first = open_tab("/")
+  first.set_storage_full(true)
+  for button in ["Lagoon", "Orchid", "Undo"] { first.click(button) }
+  first.set_storage_full(false)
+  second = open_tab("/")
+  second.click("Add Footer")
+  first.click(each("Columns: 1", "Undo", "Redo"))
+  second.reload()
+  expect outline_of(second).has("Footer 2")
+  expect first.is_visible("Not saved")
 }
 
 test "the page says when it couldn't read or save the design" {
