@@ -26,7 +26,7 @@ pub fn change<R, E>(make_change: fn(edit Design) -> R fails E, gesture: Text? = 
   if next != @design {
     if gesture is none or gesture != @open_gesture { @history.record(@design) }
     @open_gesture = gesture
-    @saved.set(next)
+    save(next)
   }
 
   outcome
@@ -36,15 +36,19 @@ pub fn end_gesture() { @open_gesture = none }
 
 pub fn step_back() {
   var earlier = copy @design
-  if @history.undo(edit earlier) { @saved.set(earlier) }
+  if @history.undo(edit earlier) { save(earlier) }
   end_gesture()
 }
 
 pub fn step_forward() {
   var later = copy @design
-  if @history.redo(edit later) { @saved.set(later) }
+  if @history.redo(edit later) { save(later) }
   end_gesture()
 }
+
+// After a failed save, a slot stops hearing other tabs. Its `set` would then erase their work,
+// where its `change` goes on failing.
+fn save(next: Design) { @saved.change(it => it = copy next) }
 
 // A tab that was asleep has missed what the others saved, and would save over it.
 task catch_up {
