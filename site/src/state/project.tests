@@ -51,6 +51,19 @@ test "a tab whose save failed doesn't go on to erase what another tab has saved"
   expect first.is_visible("Not saved")
 }
 
+test "the browser asks before leaving, just when there's work that isn't saved" {
+  tab = open_tab("/")
+  tab.set_storage_full(true)
+  tab.click("Add Footer")
+  is_full = each(true, false)
+  tab.set_storage_full(is_full)
+  for button in ["Add Footer", "More", "Save the design to a file"] { tab.click(button) }
+  expect tab.downloads()[0].text().contains(`"next_id":11`)
+  tab.reload()
+  expect outline_of(tab).size == if is_full { 8 } else { 10 }
+  expect tab.browser_messages().join("") == if is_full { "Leave site?" } else { "" }
+}
+
 test "the page says when it couldn't read or save the design" {
   tab = open_blank_tab()
   tab.store(:local, "design", "damaged")
