@@ -1,4 +1,5 @@
 // The design that's being edited. Every change is saved at once, and can be undone.
+import router
 import storage
 import extra/undo { History }
 import ../rules/design { Design }
@@ -49,6 +50,12 @@ pub fn step_forward() {
 // After a failed save, a slot stops hearing other tabs. Its `set` would then erase their work,
 // where its `change` goes on failing.
 fn save(next: Design) { @saved.change(it => it = copy next) }
+
+task guard_unsaved_work {
+  run while @is_unsaved
+
+  await router.ask_before_leaving("Leave without saving?")
+}
 
 // A tab that was asleep has missed what the others saved, and would save over it.
 task catch_up {

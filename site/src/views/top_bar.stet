@@ -61,6 +61,7 @@ view MoreMenu() {
 view SaveStatus() {
   if project.is_unsaved {
     <span class="badge danger">"Not saved"</span>
+    <span class="hint wide-only">"To keep your changes, save the design to a file from the ⋯ menu."</span>
   } else if project.is_unreadable {
     <span class="hint" role="alert">
       "Your saved page couldn't be read, so this is the sample."
