@@ -40,6 +40,18 @@ test "a file with two Desktops is refused, unless it's of the first version, whi
   expect stream_of(tab, "gap") == ["64px", "32px", "32px"]
 }
 
+test "a page that a later version saved can be got back after an edit to the sample" {
+  tab = open_tab("/")
+  tab.click("Add Footer")
+  saved = tab.stored(:local, "design") else panic("nothing was saved")
+  later = saved.replace(`"stet_version":2`, `"stet_version":3`)
+  tab.store(:local, "design", later)
+  tab.reload()
+  expect tab.has_text(css(".top-bar"), "couldn't be read")
+  for button in ["Lagoon", "More", "Save the unreadable page to a file"] { tab.click(button) }
+  expect tab.downloads()[0].text() == later
+}
+
 test "a blank page takes a dropped block, and exports with no queries" {
   tab = open_tab("/")
   for button in ["More", "Start a blank page", "Replace"] { tab.click(button) }
