@@ -52,6 +52,21 @@ test "a page that a later version saved can be got back after an edit to the sam
   expect tab.downloads()[0].text() == later
 }
 
+test "text that can't be read can always go to a file, whatever has been done since" {
+  tab = open_tab("/")
+  tab.click("More")
+  expect not tab.is_visible("Save the unreadable page to a file")
+  tab.press("escape")
+  damaged = `{"title":"Tromsø","casc`
+  tab.store(:local, "design", damaged)
+  for step in each("", "reload", "edit", "reload edit edit", "edit reload edit").words() {
+    if step == "reload" { tab.reload() } else { tab.click("Add Footer") }
+  }
+
+  for button in ["More", "Save the unreadable page to a file"] { tab.click(button) }
+  expect tab.downloads()[0].text() == damaged
+}
+
 test "a blank page takes a dropped block, and exports with no queries" {
   tab = open_tab("/")
   for button in ["More", "Start a blank page", "Replace"] { tab.click(button) }
