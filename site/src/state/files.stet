@@ -15,6 +15,8 @@ pub fn download_design() {
   Files.download(File([json.encode(project.design)], "design.json"))
 }
 
+pub fn download_unread(text: Str) { Files.download(File([text], "unreadable-design.json")) }
+
 pub action open_design(file: File) {
   skip if running
 

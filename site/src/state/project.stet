@@ -10,6 +10,9 @@ var history = History<Design>.new(max_steps: 200)
 // The slider or the field whose changes are being gathered into one step of the history.
 var open_gesture: Text? = none
 
+// The last text that was saved as a design but couldn't be read. Another version may open it.
+pub var unread: Text? = none
+
 // Undoing past another tab's change would erase that tab's work.
 live saved = storage.slot("design", sample.page(), on.outside_change: forget_history())
 
@@ -55,6 +58,13 @@ task guard_unsaved_work {
   run while @is_unsaved
 
   await router.ask_before_leaving("Leave without saving?")
+}
+
+// The slot moves such text to a second key when it saves over it.
+task find_unread {
+  restart on @is_unreadable
+
+  @unread = Storage.get(:local, if @is_unreadable { "design" } else { "design.unread" })
 }
 
 // A tab that was asleep has missed what the others saved, and would save over it.
