@@ -25,6 +25,14 @@ test "the page stays if the file is wrong, or if the person changes their mind" 
   expect outline_of(tab).size == 8 and tab.is_disabled("Undo")
 }
 
+test "a page with a title but no blocks isn't replaced without asking" {
+  tab = open_tab("/")
+  for button in ["More", "Start a blank page", "Replace"] { tab.click(button) }
+  tab.type("Title in the browser's tab", "Mine")
+  for button in ["More", "Start from the sample"] { tab.click(button) }
+  expect tab.value("Title in the browser's tab") == "Mine" and tab.is_visible("Replace your page?")
+}
+
 test "a file with two Desktops is refused, unless it's of the first version, which is mended" {
   tab = open_tab("/")
   for button in ["More", "Save the design to a file"] { tab.click(button) }
