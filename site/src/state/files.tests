@@ -1,5 +1,6 @@
 import test_tabs { css, open_tab }
 import ../helpers { outline_of, stream_of }
+import ../rules/sample
 
 with test_tabs
 
@@ -31,6 +32,24 @@ test "a page with a title but no blocks isn't replaced without asking" {
   tab.type("Title in the browser's tab", "Mine")
   for button in ["More", "Start from the sample"] { tab.click(button) }
   expect tab.value("Title in the browser's tab") == "Mine" and tab.is_visible("Replace your page?")
+}
+
+test "any change to a blank page is asked about, however the page is replaced" {
+  tab = open_tab("/")
+  for button in ["More", "Start a blank page", "Replace", "Change breakpoints"] {
+    tab.click(button)
+  }
+
+  tab.click(each("Lagoon", "Typed", "Add", "Remove Phone", "Add Footer"))
+  made = tab.stored(:local, "design")
+  for choice in ["Start a blank page", "Start from the sample"] {
+    for button in ["More", choice, "Cancel"] { tab.click(button) }
+  }
+
+  tab.add_file("sample.json", "application/json", json.encode(sample.page()))
+  tab.type(css("input[type=file]"), "sample.json")
+  tab.click("Cancel")
+  expect tab.stored(:local, "design") == made
 }
 
 test "a file with two Desktops is refused, unless it's of the first version, which is mended" {
