@@ -37,7 +37,7 @@ pub action start_over(fresh: Design) {
 
 fn offer_to_replace(replacement: Design) {
   detail = "Undo can bring it back, until you reload or close this tab."
-  if project.design.blocks.is_empty()
+  if project.design == Design()
       or await dialog.confirm(
         "Replace your page?",
         detail: detail,
