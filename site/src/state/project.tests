@@ -20,6 +20,19 @@ test "a whole slide is one step to undo, and the next slide is another" {
   expect stream_of(tab, "gap") == ["0px", "32px", "32px"]
 }
 
+test "a held arrow key doesn't push a deleted block out of Undo's reach" {
+  set_time_limit(2m)
+  tab = open_tab("/")
+  for button in ["Delete from every width", "Select Pricing"] { tab.click(button) }
+  tab.type("Top and bottom", "0")
+  tab.key_down("right")
+  for _ in 1..200 { tab.key_repeat("right") }
+  tab.key_up("right")
+  expect tab.value("Top and bottom") == "200"
+  while tab.is_enabled("Undo") { tab.press("ctrl+z") }
+  expect outline_of(tab).has("Banner")
+}
+
 test "two tabs build on each other's work, and neither can undo the other's" {
   (first, second) = (open_tab("/"), open_tab("/"))
   second.click("Edit Phone")
