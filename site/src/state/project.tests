@@ -33,6 +33,30 @@ test "a held arrow key doesn't push a deleted block out of Undo's reach" {
   expect outline_of(tab).has("Banner")
 }
 
+test "all the keys that are pressed in one visit to any slider or field are one step to undo" {
+  tab = open_tab("/")
+  (panel, keys, fields) = each(
+    ("Layout", "left left pagedown", "Gap,Top and bottom,Sides,Heading size,Text size"),
+    ("Content", "a b backspace", "Heading,Text,Button,Button's link,Title in the browser's tab"),
+  )
+  tab.click(panel)
+  for field in fields.split(',') {
+    var earlier = List<Text>()
+    for _ in 0..2 {
+      earlier.push(tab.value(field))
+      for key in keys.words() { tab.press_in(field, key) }
+      tab.focus("Export")
+    }
+
+    for expected in earlier.reversed() {
+      tab.press("ctrl+z")
+      expect tab.value(field) == expected
+    }
+
+    expect tab.is_disabled("Undo")
+  }
+}
+
 test "two tabs build on each other's work, and neither can undo the other's" {
   (first, second) = (open_tab("/"), open_tab("/"))
   second.click("Edit Phone")
