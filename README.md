@@ -81,7 +81,7 @@ These are **only tested**:
 - A block's id is never used again. If a file's ids have run out, the design still opens, but takes no more blocks.
 - If a save fails, as it does once pictures fill the browser's 5 MB, the tab says "Not saved" and the browser asks before you leave. If another tab saves meanwhile, its work is kept, and this tab's can only go to a file.
 - If the saved design can't be read, as after a rollback, the editor starts from the sample. The ⋯ menu saves the last such design to a file, even after you've edited the sample.
-- A reload, or a change in another tab, clears the history that Undo uses.
+- Undo goes back 200 steps. One drag of a slider is a step, and so are all the keys in one visit to a slider or a field of words. A reload, or a change in another tab, clears them.
 
 ## The code
 

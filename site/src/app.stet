@@ -14,7 +14,7 @@ view Page() {
 
   <div
     class="editor"
-    on.change={project.end_gesture()}
+    on.focusout={project.end_gesture()}
     on.keydown={
       if @listener.press(event, commands.all) is some(chosen) { commands.perform(chosen) }
     }

@@ -36,7 +36,8 @@ pub action start_over(fresh: Design) {
 }
 
 fn offer_to_replace(replacement: Design) {
-  detail = "Undo can bring it back, until you reload or close this tab."
+  detail = "Undo can bring it back, until you reload, close this tab, edit in another or make "
+    + "{project.most_undo_steps} more changes. To keep it, save the design to a file first."
   if project.design == Design()
       or await dialog.confirm(
         "Replace your page?",

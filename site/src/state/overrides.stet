@@ -10,7 +10,7 @@ pub fn set(slot: Slot, wanted: Int) {
   project.change(it => it.cascade.set(slot, workspace.at, value))
 }
 
-// However far a slider goes before it's let go, one Undo takes it back.
+// However far a slider goes before it's let go or loses the focus, one Undo takes it back.
 pub fn slide(slot: Slot, value: Int) {
   gesture = "{slot.setting.name} of {slot.block} at {workspace.at}"
   project.change(it => it.cascade.set(slot, workspace.at, value), gesture: gesture)

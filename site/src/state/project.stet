@@ -5,7 +5,9 @@ import extra/undo { History }
 import ../rules/design { Design }
 import ../rules/sample
 
-var history = History<Design>.new(max_steps: 200)
+pub const most_undo_steps = 200
+
+var history = History<Design>.new(max_steps: most_undo_steps)
 
 // The slider or the field whose changes are being gathered into one step of the history.
 var open_gesture: Text? = none

@@ -60,6 +60,8 @@ view Slider(slot: Slot, current: Int) {
       max={slot.most()}
       value={current}
       on.input={overrides.slide(slot, value)}
+      on.pointerdown={project.end_gesture()}
+      on.pointerup={project.end_gesture()}
     />
     <input
       class="amount"
