@@ -1,5 +1,5 @@
 import test_tabs { css, open_tab }
-import ./helpers { columns_of }
+import ./helpers { columns_of, stream_of }
 
 with test_tabs
 
@@ -23,6 +23,16 @@ test "the editor fits a phone, and works there" {
 
   expect columns_of(tab, ".features .tile") == 2
   expect not tab.overflows_horizontally(css("html, .top-bar, .inspector"))
+}
+
+test "a number that's just been typed is in both blocks after Ctrl+D" {
+  tab = open_tab("/")
+  tab.type("Gap in pixels", "12")
+  tab.press("ctrl+d")
+  for block in ["Banner 2", "Banner"] {
+    tab.click("Select {block}")
+    expect stream_of(tab, "gap") == ["12px", "32px", "32px"]
+  }
 }
 
 test "random use doesn't break the editor" {
