@@ -35,6 +35,34 @@ test "a number that's just been typed is in both blocks after Ctrl+D" {
   }
 }
 
+type Interruption = duplicate | palette | narrow_window | reload
+
+test "what's typed in any field is kept, whatever interrupts it" {
+  set_time_limit(2m)
+  interruption = Interruption.all[each(0..Interruption.all.size)]
+  (opener, field, typed) = each(
+    ("Layout", "Gap in pixels", "12"),
+    ("Layout", "Title in the browser's tab", "Tea"),
+    ("Content", "Heading", "Hello"),
+    ("Content", "Button's link", "a.org"),
+    ("Change breakpoints", css(".named.at-2"), "Mobile"),
+    ("Change breakpoints", "Phone goes up to", "500"),
+  )
+  tab = open_tab("/")
+  tab.click(opener)
+  tab.type(field, typed)
+  match interruption {
+    :duplicate => tab.press("ctrl+d")
+    :palette => tab.press("ctrl+k")
+    :narrow_window => for width in [800, 1400] { tab.resize(width, 900) }
+    :reload => tab.reload()
+  }
+
+  later = open_tab("/")
+  later.click(opener)
+  expect later.value(field) == typed
+}
+
 test "random use doesn't break the editor" {
   set_time_limit(3m)
   open_tab("/").run_random_steps(60)
