@@ -79,6 +79,7 @@ These are **only tested**:
 - A link with no scheme has to start with `#`, `/`, or a site or a mailbox that has a dot in it. So `pricing.html` is taken for a site, and another page of yours is `/pricing.html`.
 - A design that the first version saved is mended as it's opened. A blank or repeated name becomes "Unnamed", a long one is cut short, and a banner gets at most two columns. The first version can't open what this one saves.
 - A block's id is never used again. If a file's ids have run out, the design still opens, but takes no more blocks.
+- Words are saved as they're typed. A name or a number is saved at Enter, or as you go on to something else. Escape closes the breakpoint editor without it.
 - If a save fails, as it does once pictures fill the browser's 5 MB, the tab says "Not saved" and the browser asks before you leave. If another tab saves meanwhile, its work is kept, and this tab's can only go to a file.
 - If the saved design can't be read, as after a rollback, the editor starts from the sample. The ⋯ menu saves the last such design to a file, even after you've edited the sample.
 - Undo goes back 200 steps. One drag of a slider is a step, and so are all the keys in one visit to a slider or a field of words. A reload, or a change in another tab, clears them.

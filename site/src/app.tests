@@ -1,4 +1,4 @@
-import test_tabs { css, open_tab }
+import test_tabs { css, open_blank_tab, open_tab, wait }
 import ./helpers { columns_of, stream_of }
 
 with test_tabs
@@ -38,7 +38,6 @@ test "a number that's just been typed is in both blocks after Ctrl+D" {
 type Interruption = duplicate | palette | narrow_window | reload
 
 test "what's typed in any field is kept, whatever interrupts it" {
-  set_time_limit(2m)
   interruption = Interruption.all[each(0..Interruption.all.size)]
   (opener, field, typed) = each(
     ("Layout", "Gap in pixels", "12"),
@@ -61,6 +60,25 @@ test "what's typed in any field is kept, whatever interrupts it" {
   later = open_tab("/")
   later.click(opener)
   expect later.value(field) == typed
+}
+
+test "a number that's just been typed is kept through any drag with a finger" {
+  tab = open_blank_tab()
+  tab.add_touch_screen()
+  tab.visit("/")
+  tab.click("Edit Phone")
+  tab.type("Gap in pixels", "12")
+  (grip, goal) = each(
+    (css(".edge"), css(".inspector h2")),
+    ("Add Footer", css(".banner")),
+    ("Move Numbers", "Select Navigation"),
+  )
+  tab.finger_down(grip, 10.0, 10.0)
+  wait(1s)
+  tab.finger_move(goal, 10.0, 10.0)
+  tab.finger_up()
+  for button in ["Select Banner", "Edit Phone"] { tab.click(button) }
+  expect stream_of(tab, "gap") == ["64px", "32px", "12px"]
 }
 
 test "random use doesn't break the editor" {

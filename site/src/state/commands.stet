@@ -3,6 +3,7 @@ import widgets/shortcuts { Command }
 import ../rules/kinds { Kind }
 import ./arranging
 import ./project
+import ./typing
 import ./workspace
 
 pub type Action =
@@ -37,7 +38,10 @@ fn breakpoint_commands() -> List<Command<Action>> {
   })
 }
 
-pub fn perform(chosen: Action) {
+pub action perform(chosen: Action) {
+  queue if running
+
+  await typing.finish()
   match chosen {
     :undo => project.step_back()
     :redo => project.step_forward()

@@ -1,6 +1,7 @@
 // Arranges the editor's three parts for the window that it's in.
 import extra/panes { Pane, Panes }
 import widgets/tabs
+import ../state/typing
 import ./inspector { Inspector }
 import ./sidebar { Sidebar }
 import ./stage { Stage }
@@ -25,6 +26,7 @@ pub view Workbench() {
   task follow_window {
     loop {
       await Window.wait_for(["resize"])
+      if Window.matches_media(narrow_window) != @is_narrow { await typing.finish() }
       @is_narrow = Window.matches_media(narrow_window)
     }
   }
