@@ -53,6 +53,13 @@ test "a name that differs from another only in its spaces is refused" {
   expect tab.texts(css(".breakpoint b")) == ["Desktop", "Big one", "Phone"]
 }
 
+test "a name that can't be seen, or that only adds something unseen to another, is refused" {
+  tab = open_editor()
+  enter(tab, "Name of Tablet", each("Desktop\u{200b}", "\u{200b}"))
+  tab.click("Edit Phone")
+  expect origin_of(tab, "gap") == "From Tablet"
+}
+
 test "an edge that was typed is kept after a click elsewhere" {
   tab = open_editor()
   tab.type("Phone goes up to", "500")
