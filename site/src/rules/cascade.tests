@@ -33,6 +33,42 @@ test "a name that another breakpoint has is refused" {
   expect cascade.rename(1, "Tablet") succeeds
 }
 
+table Glyph   | typed: Str | drawn: Str {
+  letter      | "a"        | "a"
+  capital     | "A"        | "A"
+  accented    | "é"        | "é"
+  with_accent | "e\u{301}" | "é"
+  space       | " "        | " "
+  no_break    | "\u{a0}"   | " "
+  zero_width  | "\u{200b}" | ""
+  soft_hyphen | "\u{ad}"   | ""
+  word_joiner | "\u{2060}" | ""
+}
+
+fn as_typed(glyphs: [Glyph]) -> Text { glyphs.map(it => it.typed).join("") }
+
+fn as_drawn(glyphs: [Glyph]) -> Text {
+  glyphs.map(it => it.drawn).join("").words().list().join(" ")
+}
+
+test "a name is accepted just when it shows, and isn't drawn as another is" (
+  first: [Glyph; 3],
+  second: [Glyph; 3],
+) {
+  expect (names.read(as_typed(first)) is none) == as_drawn(first).is_empty()
+  var cascade = three_widths()
+  cascade.rename(0, names.read(as_typed(first)) else return)
+  name = names.read(as_typed(second)) else return
+  if as_drawn(first) == as_drawn(second) {
+    expect cascade.add(name, 400) fails Refusal.name_taken
+    expect cascade.rename(1, name) fails Refusal.name_taken
+  } else if each(true, false) {
+    expect cascade.add(name, 400) succeeds
+  } else {
+    expect cascade.rename(1, name) succeeds
+  }
+}
+
 test "an edge stops one pixel short of its neighbors" {
   var cascade = three_widths()
   cascade.move_edge(1, 100)
