@@ -75,7 +75,7 @@ These are **only tested**:
 - Moving a breakpoint's edge hands widths to its wider neighbor or takes them from it, and changes neither's values. If it passes the preview's width, it pushes that along, so you go on editing the same breakpoint.
 - Removing a breakpoint discards its overrides, so narrower ones stop inheriting them.
 - A page has up to six breakpoints, and can be previewed from 240 to 2560 pixels.
-- A breakpoint's name has 1 to 20 characters. A run of spaces in one becomes a single space, as a browser would draw it. Other look-alikes, such as letters from two alphabets, count as different names.
+- A breakpoint's name has 1 to 20 characters. A run of spaces in one becomes a single space, as a browser would draw it. A typed name is refused if it differs from another only in unseen characters, or in how an accent is encoded, though a saved design that has such a pair still opens. Other look-alikes, such as letters from two alphabets, count as different names.
 - A link with no scheme has to start with `#`, `/`, or a site or a mailbox that has a dot in it. So `pricing.html` is taken for a site, and another page of yours is `/pricing.html`.
 - A design that the first version saved is mended as it's opened. A blank or repeated name becomes "Unnamed", a long one is cut short, and a banner gets at most two columns. The first version can't open what this one saves.
 - A block's id is never used again. If a file's ids have run out, the design still opens, but takes no more blocks.

@@ -4,7 +4,7 @@ must not panic
 import json { Json }
 import ./first_version { CascadeV1 }
 import ./kinds { Slot }
-import ./names { Name }
+import ./names { Name, look_alike }
 
 // The preview can be any width from `least_width` to `most_width`.
 pub const least_width = 240
@@ -82,7 +82,7 @@ pub fn Cascade.at_width(self, width: Size) -> Size {
 
 // Splits the breakpoint that covers `edge`, and returns the position of the new, narrower part.
 pub fn Cascade.add(edit self, name: Name, edge: Edge) -> Size {
-  spec is_taken = (old @breakpoints).any(it => it.name == name or it.max_width == edge)
+  spec is_taken = (old @breakpoints).any(it => look_alike(it.name, name) or it.max_width == edge)
   claim fails == (is_taken or old @count() == most_breakpoints)
   claim if fails { identical(self, old self) } else { (old self).is_without(self, result) }
   claim if succeeds {
@@ -98,7 +98,7 @@ pub fn Cascade.add(edit self, name: Name, edge: Edge) -> Size {
     }
   }
 
-  if @breakpoints.any(it => it.name == name) { fail Refusal.name_taken }
+  if @breakpoints.any(it => look_alike(it.name, name)) { fail Refusal.name_taken }
   if @breakpoints.any(it => it.max_width == edge) { fail Refusal.edge_taken }
   if @count() == most_breakpoints { fail Refusal.too_many }
   at = @at_width(edge) + 1
@@ -109,13 +109,18 @@ pub fn Cascade.add(edit self, name: Name, edge: Edge) -> Size {
     @at_width(width) == (old self).at_width(width) + if width <= edge { 1 } else { 0 }
   }
 
-  prove every place in 0..@count() {
+  proof empty_breakpoint_passes_values_on(old self, self, at)
+  at
+}
+
+proof fn empty_breakpoint_passes_values_on(before: Cascade, after: Cascade, at: Size) {
+  require 0 < at < after.count() and before.is_without(after, at)
+  require after.breakpoints[at].overrides.is_empty()
+  claim every place in 0..after.count() {
     every slot: Slot {
-      @value(slot, place) == (old self).value(slot, if place < at { place } else { place - 1 })
+      after.value(slot, place) == before.value(slot, if place < at { place } else { place - 1 })
     }
   }
-
-  at
 }
 
 // Its widths go to the next wider breakpoint.
@@ -153,13 +158,19 @@ spec fn Cascade.has_replaced(self, before: Cascade, at: Size, changed: Breakpoin
 
 pub fn Cascade.rename(edit self, at: Size, name: Name) {
   require at < @count()
-  claim fails == any other in 0..@count() { other != at and (old @breakpoints)[other].name == name }
+  claim fails == any other in 0..@count() {
+    other != at and look_alike((old @breakpoints)[other].name, name)
+  }
+
   claim if fails { identical(self, old self) }
   claim if succeeds {
     @has_replaced(old self, at, Breakpoint { ..(old @breakpoints)[at], name })
   }
 
-  if (@breakpoints.find_where(it => it.name == name) else at) != at { fail Refusal.name_taken }
+  for other, breakpoint in @breakpoints {
+    if other != at and look_alike(breakpoint.name, name) { fail Refusal.name_taken }
+  }
+
   @breakpoints[at].name = name
 }
 

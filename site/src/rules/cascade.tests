@@ -55,10 +55,10 @@ test "a name is accepted just when it shows, and isn't drawn as another is" (
   first: [Glyph; 3],
   second: [Glyph; 3],
 ) {
-  expect (names.read(as_typed(first)) is none) == as_drawn(first).is_empty()
+  expect (names.read_new(as_typed(first)) is none) == as_drawn(first).is_empty()
   var cascade = three_widths()
-  cascade.rename(0, names.read(as_typed(first)) else return)
-  name = names.read(as_typed(second)) else return
+  cascade.rename(0, names.read_new(as_typed(first)) else return)
+  name = names.read_new(as_typed(second)) else return
   if as_drawn(first) == as_drawn(second) {
     expect cascade.add(name, 400) fails Refusal.name_taken
     expect cascade.rename(1, name) fails Refusal.name_taken

@@ -18,8 +18,23 @@ fn is_tidy(name: Str) -> Bool {
 // Leaves one plain space between words, and none at either end.
 pub fn tidy(typed: Str) -> Text { unicode.words(unicode.trim(typed)).join(" ") }
 
+// What can be seen of a name. The name keeps its unseen characters, since some of them join letters
+// or emoji.
+fn look(name: Str) -> Text {
+  unicode.nfc(tidy(unicode.split_where(name, unicode.is_default_ignorable).join("")))
+}
+
+pub fn look_alike(a: Str, b: Str) -> Bool { look(a) == look(b) }
+
+pub fn looks_blank(typed: Str) -> Bool { look(typed).is_empty() }
+
 // This is none if what was typed is blank or too long.
 pub fn read(typed: Str) -> Name? { Name.of(tidy(typed)) }
+
+// A new name also has to show. A saved one needn't, since refusing it would lose someone's work.
+pub fn read_new(typed: Str) -> Name? {
+  if looks_blank(typed) { none } else { read(typed) }
+}
 
 type Piece = letter | accent | space | tab | no_break_space | byte_order_mark
 

@@ -100,8 +100,8 @@ view NewBreakpoint() {
 // Returns the reason if the breakpoint can't be added.
 fn add(typed: Str, width: Int?) -> Text? {
   edge = Edge.of(width else 0) else return "Choose a width from {least_width} to {most_width - 1}."
-  wanted: Text = if names.tidy(typed).is_empty() { "{edge}px" } else { typed }
-  name = names.read(wanted) else return "A name can have up to {names.longest} characters."
+  wanted: Text = if names.looks_blank(typed) { "{edge}px" } else { typed }
+  name = names.read_new(wanted) else return "A name can have up to {names.longest} characters."
   _ = project.change(it => it.cascade.add(name, edge)) catch refusal {
     return match refusal {
       :name_taken => "There's already a breakpoint called {name}."
@@ -115,7 +115,7 @@ fn add(typed: Str, width: Int?) -> Text? {
 }
 
 fn rename(at: Size, typed: Str) {
-  name = names.read(typed) else return refuse_name()
+  name = names.read_new(typed) else return refuse_name()
   project.change(it => it.cascade.rename(at, name)) catch _ { refuse_name() }
 }
 

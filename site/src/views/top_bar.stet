@@ -49,7 +49,9 @@ view MoreMenu() {
     view label() { <Icon name={icons.ellipsis}/> }
     <menus.MenuItem on.click={files.download_design()}>"Save the design to a file"</menus.MenuItem>
     if project.unread is some(text) {
-      <menus.MenuItem on.click={files.download_unread(text)}>"Save the unreadable page to a file"</menus.MenuItem>
+      <menus.MenuItem on.click={files.download_unread(text)}>
+        "Save the unreadable page to a file"
+      </menus.MenuItem>
     }
     <menus.MenuItem on.click={files.start_over(Design())}>"Start a blank page"</menus.MenuItem>
     <menus.MenuItem on.click={files.start_over(sample.page())}>
@@ -64,7 +66,9 @@ view MoreMenu() {
 view SaveStatus() {
   if project.is_unsaved {
     <span class="badge danger">"Not saved"</span>
-    <span class="hint wide-only">"To keep your changes, save the design to a file from the ⋯ menu."</span>
+    <span class="hint wide-only">
+      "To keep your changes, save the design to a file from the ⋯ menu."
+    </span>
   } else if project.is_unreadable {
     <span class="hint" role="alert">
       "Your saved page couldn't be read, so this isn't it. The ⋯ menu can save it to a file."
