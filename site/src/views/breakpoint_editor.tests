@@ -19,6 +19,17 @@ test "a new breakpoint is previewed, and inherits from the one that it split" {
   expect origin_of(tab, "gap") == "From Tablet"
 }
 
+test "a breakpoint that was named after its edge isn't left with the wrong width for a name" {
+  tab = open_editor()
+  enter(tab, "New breakpoint goes up to", "800")
+  tab.type("Gap", "5")
+  enter(tab, "800px goes up to", "700")
+  enter(tab, "New breakpoint goes up to", "800")
+  tab.click("Edit Phone")
+  expect origin_of(tab, "gap") == "From 700px"
+  expect ranges(tab)[2..4] == ["800px 701–800", "700px 640–700"]
+}
+
 test "a width that's taken, blank or out of range is refused with a reason" {
   tab = open_editor()
   enter(tab, "New breakpoint goes up to", "639")
