@@ -28,6 +28,8 @@ fn Breakpoint.is_wider_than(self, other: Breakpoint) -> Bool {
   other.max_width is some(edge) and @reaches(edge + 1)
 }
 
+fn Breakpoint.is_named_after_edge(self) -> Bool { @max_width is some(edge) and @name == "{edge}px" }
+
 // Everywhere in this program, `at` is a position in `breakpoints`, so a smaller one is wider.
 pub type Cascade { pub readonly breakpoints: List<Breakpoint> }
   claim 1 <= @breakpoints.size <= most_breakpoints
@@ -197,6 +199,13 @@ pub fn Cascade.move_edge(edit self, at: Size, width: Int) {
     == (least_width <= width < most_width
       and (old self).min_width(at) <= width
       and (old @breakpoints)[at - 1].reaches(width + 1))
+
+  // A name that gave the right edge still does, unless another breakpoint has taken that name.
+  claim if (old @breakpoints)[at].is_named_after_edge()
+      and @breakpoints[at].max_width is some(edge) {
+    @breakpoints[at].name == "{edge}px"
+      or (old @breakpoints).any(it => look_alike(it.name, "{edge}px"))
+  }
 
   (least, most) = @edge_limits(at)
   @breakpoints[at].max_width = width.clamp(least, most)
