@@ -35,6 +35,7 @@ Breakpoints and blocks:
 
 - No two breakpoints have the same name, and no two blocks have the same id or the same name in the export.
 - Adding, removing, renaming or moving a breakpoint leaves every other one's name, edge and overrides alone. Renaming or moving one keeps its own overrides too.
+- A breakpoint that's named after its edge, such as "800px", is renamed as that edge moves, unless the new name is taken. Any other name stays.
 - Adding a breakpoint changes no value at any width. Removing one changes only the values that came from it, and so none on a wider screen.
 - Adding, copying, moving, rewording or deleting a block leaves the other blocks' order, content and overrides alone.
 - A new block has no overrides, a copy has its original's, and a deleted block leaves none behind.

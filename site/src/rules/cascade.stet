@@ -189,8 +189,12 @@ pub fn Cascade.move_edge(edit self, at: Size, width: Int) {
 
   claim @has_replaced(old self, at, Breakpoint {
     ..(old @breakpoints)[at],
+    name: @breakpoints[at].name,
     max_width: @breakpoints[at].max_width,
   })
+
+  claim @breakpoints[at].name == (old @breakpoints)[at].name
+    or (old @breakpoints)[at].is_named_after_edge() and @breakpoints[at].is_named_after_edge()
 
   claim @keeps_wider(old self, @count())
 
@@ -208,7 +212,14 @@ pub fn Cascade.move_edge(edit self, at: Size, width: Int) {
   }
 
   (least, most) = @edge_limits(at)
-  @breakpoints[at].max_width = width.clamp(least, most)
+  moved = width.clamp(least, most)
+  name = names.after_edge(moved)
+  if @breakpoints[at].is_named_after_edge()
+      and not @breakpoints.any(it => look_alike(it.name, name)) {
+    @breakpoints[at].name = name
+  }
+
+  @breakpoints[at].max_width = moved
 }
 
 pub fn Cascade.override(self, slot: Slot, at: Size) -> Int? {

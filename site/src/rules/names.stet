@@ -3,6 +3,7 @@
 must not panic
 
 import unicode
+import ./cascade { Edge }
 
 pub const longest = 20
 
@@ -35,6 +36,9 @@ pub fn read(typed: Str) -> Name? { Name.of(tidy(typed)) }
 pub fn read_new(typed: Str) -> Name? {
   if looks_blank(typed) { none } else { read(typed) }
 }
+
+// What a breakpoint is called if it isn't given a name.
+pub fn after_edge(edge: Edge) -> Name { "{edge}px" }
 
 type Piece = letter | accent | space | tab | no_break_space | byte_order_mark
 

@@ -100,7 +100,7 @@ view NewBreakpoint() {
 // Returns the reason if the breakpoint can't be added.
 fn add(typed: Str, width: Int?) -> Text? {
   edge = Edge.of(width else 0) else return "Choose a width from {least_width} to {most_width - 1}."
-  wanted: Text = if names.looks_blank(typed) { "{edge}px" } else { typed }
+  wanted: Text = if names.looks_blank(typed) { names.after_edge(edge) } else { typed }
   name = names.read_new(wanted) else return "A name can have up to {names.longest} characters."
   _ = project.change(it => it.cascade.add(name, edge)) catch refusal {
     return match refusal {
