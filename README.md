@@ -35,10 +35,11 @@ Breakpoints and blocks:
 
 - No two breakpoints have the same name, and no two blocks have the same id or the same name in the export.
 - Adding, removing, renaming or moving a breakpoint leaves every other one's name, edge and overrides alone. Renaming or moving one keeps its own overrides too.
+- An edge goes where it's asked to if there's room, and never the wrong way or too far.
 - A breakpoint that's named after its edge, such as "800px", is renamed as that edge moves, unless the new name is taken. Any other name stays.
 - Adding a breakpoint changes no value at any width. Removing one changes only the values that came from it, and so none on a wider screen.
 - Adding, copying, moving, rewording or deleting a block leaves the other blocks' order, content and overrides alone.
-- A new block has no overrides, a copy has its original's, and a deleted block leaves none behind.
+- A new block has no overrides, a copy has its original's, and a deleted block leaves none behind. Its id is never given to another.
 - None of those changes panics, if it's given a position that exists and a value that's in range.
 - Mending the breakpoints of a design from the first version keeps every edge and override, except that a banner's columns are cut to two.
 
@@ -47,7 +48,7 @@ The export:
 - Every setting of every block is listed for export.
 - The values chosen at a narrower breakpoint are exactly those that differ from the next wider one's. So an override that repeats what it inherits is left out.
 - If those values are read as a browser reads them, where the last match wins, each width gets the values that were designed for it.
-- The address that's chosen for a link is a web, mail or phone address, or else starts with `#` or `/`, so it's never the name of a file beside the page. The one for a picture, in site/src/export, is a `data:` address.
+- The address that's chosen for a link is a web, mail or phone address, or else starts with `#` or `/`, so it's never the name of a file beside the page. The one for a picture, in site/src/export, is a `data:` address, and a picture that has a good one is never passed over.
 
 The proofs stop at those values. They say nothing of the text that's exported, of what a browser draws, or of what the controls pass to the rules.
 
@@ -63,9 +64,9 @@ These are **only tested**:
 - Writing the chosen values as CSS. A test reads that text back after random edits.
 - That each setting has its effect, and that the export is laid out as the preview is. A script changes every setting of each of the sample's eight blocks, and measures both pages in Chromium, on both sides of each edge.
 - That the export has no script and loads nothing. Tests put hostile text in every field of every kind of block, including a picture's address and description, and allow only the tags, attributes and addresses on a list.
-- That a link leads to the site or the mailbox that was typed, and that a good link or picture is accepted at all.
-- That a saved design reads back the same, that names are tidied, and which names an old design is given.
-- Dragging, Undo, files, pictures and working in two tabs.
+- That a link leads to the site or the mailbox that was typed, and that a good link is accepted at all.
+- That a saved design reads back the same, that names are tidied, which ones look alike, and which names an old design is given.
+- Dragging, Undo, files, pictures, full storage, working in two tabs, and keeping what's half typed.
 
 ## Where the brief is silent
 
@@ -79,7 +80,7 @@ These are **only tested**:
 - A breakpoint's name has 1 to 20 characters. A run of spaces in one becomes a single space, as a browser would draw it. A typed name is refused if it differs from another only in unseen characters, or in how an accent is encoded, though a saved design that has such a pair still opens. Other look-alikes, such as letters from two alphabets, count as different names.
 - A link with no scheme has to start with `#`, `/`, or a site or a mailbox that has a dot in it. So `pricing.html` is taken for a site, and another page of yours is `/pricing.html`.
 - A design that the first version saved is mended as it's opened. A blank or repeated name becomes "Unnamed", a long one is cut short, and a banner gets at most two columns. The first version can't open what this one saves.
-- A block's id is never used again. If a file's ids have run out, the design still opens, but takes no more blocks.
+- If a file's ids have run out, the design still opens, but takes no more blocks.
 - Words are saved as they're typed. A name or a number is saved at Enter, or as you go on to something else. Escape closes the breakpoint editor without it.
 - If a save fails, as it does once pictures fill the browser's 5 MB, the tab says "Not saved" and the browser asks before you leave. If another tab saves meanwhile, its work is kept, and this tab's can only go to a file.
 - If the saved design can't be read, as after a rollback, the editor starts from the sample. The ⋯ menu saves the last such design to a file, even after you've edited the sample.

@@ -98,6 +98,8 @@ fn plan(item: Item, content: Content) -> Element {
 // `Url.picture` refuses any address that would load something from elsewhere.
 fn image(content: Content) -> Element? {
   claim if result is some(:image(address, _)) { address.starts_with("data:image/") }
+  claim (result is not none)
+    == (content.picture is some(own) and Url.picture(own.address) is not none)
 
   picture = try content.picture
   :image(try Url.picture(picture.address), picture.description)

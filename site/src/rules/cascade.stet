@@ -204,6 +204,11 @@ pub fn Cascade.move_edge(edit self, at: Size, width: Int) {
       and (old self).min_width(at) <= width
       and (old @breakpoints)[at - 1].reaches(width + 1))
 
+  // Nor does it ever go the wrong way, or too far.
+  claim (old @breakpoints)[at].max_width is some(from)
+    and @breakpoints[at].max_width is some(to)
+    and min(from, width) <= to <= max(from, width)
+
   // A name that gave the right edge still does, unless another breakpoint has taken that name.
   claim if (old @breakpoints)[at].is_named_after_edge()
       and @breakpoints[at].max_width is some(edge) {

@@ -60,8 +60,10 @@ spec fn Design.keeps_style(self, before: Design) -> Bool {
 spec fn Design.blocks_besides(self, id: Int) -> [Block] { @blocks.filter(block => block.id != id) }
 
 // Whether nothing has changed but this block. The others have their order, content and overrides.
+// No id is freed either, or a link to a deleted block could come to lead to a new one.
 spec fn Design.keeps_all_but(self, before: Design, id: Int) -> Bool {
   @keeps_style(before)
+    and @next_id >= before.next_id
     and @blocks_besides(id) == before.blocks_besides(id)
     and @cascade.keeps_other_blocks(before.cascade, id)
 }
@@ -70,7 +72,8 @@ spec fn Design.keeps_all_but(self, before: Design, id: Int) -> Bool {
 pub fn Design.insert(edit self, position: Size, kind: Kind, take content: Content) -> Int? {
   require position <= @blocks.size
   claim if result is some(id) {
-    (old self).position(id) is none
+    id == old @next_id
+      and (old self).position(id) is none
       and @blocks[position] == Block { id, kind, content: old content }
       and @cascade.has_no_overrides_for(id)
       and @keeps_all_but(old self, id)
@@ -91,6 +94,7 @@ pub fn Design.insert(edit self, position: Size, kind: Kind, take content: Conten
 pub fn Design.duplicate(edit self, id: Int) -> Int? {
   claim if result is some(twin) {
     (old self).position(id) is some(position)
+      and twin == old @next_id
       and (old self).position(twin) is none
       and @keeps_all_but(old self, twin)
       and @blocks[position + 1] == Block { ..(old @blocks)[position], id: twin }
