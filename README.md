@@ -9,6 +9,14 @@ It's written in Stet, whose pages are experimental. It has only been tried in Ch
     stet test --thorough --scripts   # needs Chromium and Python too
     stet release                     # writes the site to site/dist
 
+## Questions for the owner
+
+- **Is a hidden block's layout a "real difference"?** It's exported today, since a narrower width may show the block again and inherit it. But so is the sample's Sides for Numbers on Phone, which nobody can see. Such rules could be left out where no narrower breakpoint shows the block.
+- **Is moving an edge "an edit at one breakpoint"?** It hands widths to the wider neighbor or takes them from it, so those screens change, though neither breakpoint's values do. It could ask first.
+- **Should the export point out dead links?** Deleting the sample's Pricing leaves four, and only each link's own field says so.
+- **Should saves outlast a crash?** A browser that's killed can lose up to a minute of them. Stet's `:unsent` storage would keep them, but saved designs would have to move there, and a rollback wouldn't find them.
+- **Should letters from two alphabets count as the same?** "Desktop" with a Cyrillic o is accepted beside "Desktop", and then only the colors tell them apart. Refusing names that mix alphabets would also refuse some good ones.
+
 ## Using it
 
 1. **Drop in blocks.** Drag one from the left into the preview, or click it to add it after the selected block. Double-click a block to change its words or its picture.
@@ -71,13 +79,13 @@ These are **only tested**:
 ## Where the brief is silent
 
 - Words, pictures, colors and the list of blocks belong to the whole page, and not to a breakpoint. To drop a block from phones alone, hide it there.
+- A new picture starts with no description, even if the last one had one.
 - A new block has no overrides. The sample has some, to show how they flow.
 - An override that repeats its inherited value stays in the design, and is exported once the wider value changes.
-- A hidden block's other differences are still exported, since a narrower width may show it again and inherit them.
-- Moving a breakpoint's edge hands widths to its wider neighbor or takes them from it, and changes neither's values. If it passes the preview's width, it pushes that along, so you go on editing the same breakpoint.
+- An edge that's moved past the preview's width pushes that along, so you go on editing the same breakpoint.
 - Removing a breakpoint discards its overrides, so narrower ones stop inheriting them.
 - A page has up to six breakpoints, and can be previewed from 240 to 2560 pixels.
-- A breakpoint's name has 1 to 20 characters. A run of spaces in one becomes a single space, as a browser would draw it. A typed name is refused if it differs from another only in unseen characters, or in how an accent is encoded, though a saved design that has such a pair still opens. Other look-alikes, such as letters from two alphabets, count as different names.
+- A breakpoint's name has 1 to 20 characters. A run of spaces in one becomes a single space, as a browser would draw it. A typed name is refused if it differs from another only in unseen characters, or in how an accent is encoded, though a saved design that has such a pair still opens.
 - A link with no scheme has to start with `#`, `/`, or a site or a mailbox that has a dot in it. So `pricing.html` is taken for a site, and another page of yours is `/pricing.html`.
 - A design that the first version saved is mended as it's opened. A blank or repeated name becomes "Unnamed", a long one is cut short, and a banner gets at most two columns. The first version can't open what this one saves.
 - If a file's ids have run out, the design still opens, but takes no more blocks.
