@@ -56,7 +56,7 @@ The export:
 - Every setting of every block is listed for export.
 - The values chosen at a narrower breakpoint are exactly those that differ from the next wider one's. So an override that repeats what it inherits is left out.
 - If those values are read as a browser reads them, where the last match wins, each width gets the values that were designed for it.
-- The address that's chosen for a link is a web, mail or phone address, or else starts with `#` or `/`, so it's never the name of a file beside the page. The one for a picture, in site/src/export, is a `data:` address, and a picture that has a good one is never passed over.
+- The address that's chosen for a link is a web, mail or phone address, or else starts with `#` or `/`, so a browser never takes a site's name for a file's. The one for a picture, in site/src/export, is a `data:` address, and a picture that has a good one is never passed over.
 
 The proofs stop at those values. They say nothing of the text that's exported, of what a browser draws, or of what the controls pass to the rules.
 
