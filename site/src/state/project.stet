@@ -1,5 +1,5 @@
 // The design that's being edited. Every change is saved at once, and can be undone.
-import router
+import browser
 import storage
 import extra/undo { History }
 import ../rules/design { Design }
@@ -56,10 +56,10 @@ pub fn step_forward() {
 // where its `change` goes on failing.
 fn save(next: Design) { @saved.change(it => it = copy next) }
 
-task guard_unsaved_work {
-  run while @is_unsaved
-
-  await router.ask_before_leaving("Leave without saving?")
+// This isn't `router.ask_before_leaving`. With the router in the page, the question that follows
+// choosing a file is dismissed unanswered.
+task ask_before_leaving {
+  window.on_beforeunload(leaving => if @is_unsaved { leaving.prevent_default() })
 }
 
 // The slot moves such text to a second key when it saves over it.
