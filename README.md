@@ -9,22 +9,34 @@ It's written in Stet, whose pages are experimental. It has only been tried in Ch
     stet test --thorough --scripts   # needs Chromium and Python too
     stet release                     # writes the site to site/dist
 
-## Questions for the owner
-
-- **Is a hidden block's layout a "real difference"?** It's exported today, since a narrower width may show the block again and inherit it. But so is the sample's Sides for Numbers on Phone, which nobody can see. Such rules could be left out where no narrower breakpoint shows the block.
-- **Is moving an edge "an edit at one breakpoint"?** It hands widths to the wider neighbor or takes them from it, so those screens change, though neither breakpoint's values do. It could ask first.
-- **Should the export point out dead links?** Deleting the sample's Pricing leaves four, and only each link's own field says so.
-- **Should saves outlast a crash?** A browser that's killed can lose up to a minute of them. Stet's `:unsent` storage would keep them, but saved designs would have to move there, and a rollback wouldn't find them.
-- **Should letters from two alphabets count as the same?** "Desktop" with a Cyrillic o is accepted beside "Desktop", and then only the colors tell them apart. Refusing names that mix alphabets would also refuse some good ones.
-
 ## Using it
 
 1. **Drop in blocks.** Drag one from the left into the preview, or click it to add it after the selected block. Double-click a block to change its words or its picture.
 2. **Drag the preview's edge,** or pick Desktop, Tablet or Phone. You're always editing the breakpoint that the preview's width belongs to. The button beside those changes the breakpoints, and Compare shows them all at once.
 3. **Adjust the layout.** Each setting says "Set here" or, say, "From Tablet". The bar under it has its value at every breakpoint, in the color of the one that it came from. The round arrow clears an override.
-4. **Export** gives you one HTML file, which has no scripts and loads nothing.
+4. **Export** gives you one HTML file, which has no scripts and loads nothing. It also lists any dead links.
 
 Ctrl+K or ⌘K lists the commands and their keys. The ⋯ menu saves the design to a file, or starts a blank page.
+
+## Dead links
+
+Export checks each button and menu link in the file. One with blank words isn't in it. Pricing's plans share one link, which counts once, or not at all if there are no plans.
+
+A link *shows* at a breakpoint if its block is shown there, and for a menu link, if Links is too. One that shows nowhere is never listed. Any other is dead for the first of these reasons that applies:
+
+1. Its address is blank or `#`.
+2. Its address is refused.
+3. It names a block that isn't on the page. `#top` is good, in capitals too, since browsers take it to the top.
+4. It names a block that's hidden at a breakpoint where the link shows. The reason names that block and each such breakpoint, widest first.
+
+Export says how many are dead, and lists them in the page's order, with a menu's links before its button. Choosing one takes you to its address field, and changes nothing. Dead links never stop a download, or alter the file.
+
+A link's own field gives the same reasons, even while the link has no words or no plans. It gives the first three even if the link shows nowhere.
+
+## Limits
+
+- Other sites and pages aren't visited, so a link to one that's gone isn't listed.
+- A browser that's killed can lose up to a minute of saves. They stay in its local storage all the same, where a rollback can find them.
 
 ## The rules that it keeps
 
@@ -78,6 +90,13 @@ These are **only tested**:
 
 ## Where the brief is silent
 
+The owner has decided all of these.
+
+- A real difference is a value that differs from the next wider breakpoint's, whether or not it can be seen. So a hidden block's layout is exported.
+- Moving an edge isn't an edit at one breakpoint, and doesn't ask first, though it hands widths to the wider neighbor or takes them from it.
+- Look-alike letters from two alphabets count as different, so "Desktop" with a Cyrillic o is accepted beside "Desktop".
+- The export names no language, since a wrong one is worse than none.
+- A banner's Gap is drawn exactly.
 - Words, pictures, colors and the list of blocks belong to the whole page, and not to a breakpoint. To drop a block from phones alone, hide it there.
 - A new picture starts with no description, even if the last one had one.
 - A new block has no overrides. The sample has some, to show how they flow.
