@@ -31,18 +31,29 @@ fn has_scheme(text: Str) -> Bool {
   text.cut(':') is (scheme, some(_)) and scheme.bytes.all(byte => byte is 'a'..='z' | 'A'..='Z')
 }
 
-// Why a link wouldn't work on a page that has these blocks.
-pub fn problem(typed: Str, page: [Block]) -> Text? {
-  text = trimmed(typed)
-  if text.is_empty() or text == "#" { return "This doesn't lead anywhere yet." }
-  if address(text) is none {
-    return "This isn't a web, mail or phone link, so it won't be exported."
+// `outside` is another site or page, a mailbox or a phone, none of which is ever tried.
+pub type Destination = nowhere | refused | outside | top | missing | block(position: Size)
+
+// Where a link leads from a page that has these blocks.
+pub fn destination(typed: Str, page: [Block]) -> Destination {
+  spec is_blank = trimmed(typed) == "" or trimmed(typed) == "#"
+  spec name = trimmed(typed).strip_prefix("#")
+  claim (result == :nowhere) == is_blank
+  claim (result == :refused) == (not is_blank and address(trimmed(typed)) is none)
+  claim match result {
+    :nowhere | :refused => true
+    :outside => name is none
+    :top => name is some(it) and it.equals_no_case_ascii("top")
+    :missing => name is some(it)
+      and not it.equals_no_case_ascii("top")
+      and every block in page { block.anchor() != it }
+    :block(position) => position < page.size and name == page[position].anchor()
   }
 
-  anchor = try text.strip_prefix("#")
-  if page.any(block => block.anchor() == anchor) {
-    none
-  } else {
-    "There's no such block on the page."
-  }
+  text = trimmed(typed)
+  if text.is_empty() or text == "#" { return :nowhere }
+  if address(text) is none { return :refused }
+  anchor = text.strip_prefix("#") else return :outside
+  if anchor.equals_no_case_ascii("top") { return :top }
+  :block(page.find_where(block => block.anchor() == anchor) else return :missing)
 }

@@ -1,3 +1,7 @@
+import ./blocks { Content }
+import ./dead_links
+import ./design { Design }
+
 test "a link gets the scheme that was left off, and can't run a script" {
   expect address(" example.com/@halo ") == "https://example.com/@halo"
   expect address("hello@example.com") == "mailto:hello@example.com"
@@ -19,7 +23,10 @@ test "a pasted address loses the unseen characters around it" {
 test "a word or a number isn't taken for a site, and she's told so" {
   typed = each("pricing-6", "555-0100", "https//example.com", "@halo", "Call us: 555 0100")
   expect address(typed) is none
-  expect problem(typed, []) == "This isn't a web, mail or phone link, so it won't be exported."
+  var design = Design()
+  _ = design.insert(0, :banner, Content { link: typed })
+  expect dead_links.reason(design, design.blocks[0], :button)?.describe(design)
+    == "This isn't a web, mail or phone link, so it won't be exported."
 }
 
 table Place | scheme: Str | start: Str {

@@ -3,7 +3,7 @@ import icons { Icon }
 import uploads
 import widgets/combobox
 import ../rules/blocks { Block, Item, Picture, Tone }
-import ../rules/links
+import ../rules/dead_links { Place }
 import ../rules/symbols { Symbol }
 import ../rules/wording { ItemKind }
 import ../state/pictures
@@ -36,13 +36,16 @@ pub view ContentPanel(block: Block) {
       <Line label="Button" text={content.button} on.write={type_in(id, it => it.button = value)}/>
       <Link
         label="Button's link"
-        text={content.link}
+        block={block}
+        place={:button}
         on.write={type_in(id, it => it.link = value)}
       />
     }
     if block.kind == :banner { <PictureFields id={id} picture={content.picture}/> }
     if wording.item_kind(block.kind) is some(kind) {
-      for i, item in content.items key i { <ItemFields id={id} kind={kind} i={i} item={item}/> }
+      for i, item in content.items key i {
+        <ItemFields block={block} kind={kind} i={i} item={item}/>
+      }
       <button on.click={change(id, it => it.items.push(Item { title: "New {kind.name}" }))}>
         <Icon name={icons.plus}/>"Add a {kind.name}"
       </button>
@@ -72,7 +75,8 @@ view PictureFields(id: Int, picture: Picture?) {
   }
 }
 
-view ItemFields(id: Int, kind: ItemKind, i: Size, item: Item) {
+view ItemFields(block: Block, kind: ItemKind, i: Size, item: Item) {
+  id = block.id
   name = "{kind.noun} {i + 1}"
 
   <div class="item" role="group" aria-label={name}>
@@ -109,7 +113,8 @@ view ItemFields(id: Int, kind: ItemKind, i: Size, item: Item) {
     if kind == :link {
       <Link
         label={kind.text}
-        text={item.text}
+        block={block}
+        place={:menu(i)}
         on.write={type_in(id, it => it.items[i].text = value)}
       />
     } else {
@@ -144,8 +149,9 @@ view Paragraph(label: Str, text: Text, on.write: Text) {
   <label>{label}<textarea value={text} on.input={on.write(value)}></textarea></label>
 }
 
-view Link(label: Str, text: Text, on.write: Text) {
-  live anchors = project.design.blocks.map(block => "#{block.anchor()}")
+view Link(label: Str, block: Block, place: Place, on.write: Text) {
+  live anchors = project.design.blocks.map(it => "#{it.anchor()}")
+  text = place.address(block)
 
   <div class="link-field">
     <span aria-hidden="true">{label}</span>
@@ -160,8 +166,8 @@ view Link(label: Str, text: Text, on.write: Text) {
     >
       view row(anchor) { {anchor} }
     </combobox.Combobox>
-    if links.problem(text, project.design.blocks) is some(problem) {
-      <p class="hint problem">{problem}</p>
+    if dead_links.reason(project.design, block, place) is some(reason) {
+      <p class="hint problem">{reason.describe(project.design)}</p>
     }
   </div>
 }

@@ -36,6 +36,20 @@ test "a link that wouldn't work is pointed out" {
   expect tab.has_text(css(".problem"), "won't be exported")
 }
 
+test "a link to a hidden block is pointed out, unless the link is hidden there too" {
+  tab = open_tab("/")
+  for button in ["Select Pricing", "Edit Phone", "Visibility: Hidden", "Edit Desktop"] {
+    tab.click(button)
+  }
+
+  for button in ["Select Navigation", "Content"] { tab.click(button) }
+  expect tab.texts(css(".problem")) == ["Pricing is hidden on Phone."]
+  tab.type("Button's link", "#top")
+  expect tab.count(css(".problem")) == 0
+  tab.click("Select Footer")
+  expect tab.texts(css("[aria-label='Link 3'] .problem")) == ["Pricing is hidden on Phone."]
+}
+
 // A gray BMP file that's 2400 pixels by 4.
 fn wide_picture() -> List<u8> {
   var bytes = concat(["BM"])
