@@ -1,3 +1,4 @@
+import ../helpers { read_back }
 import ../rules/blocks { Content }
 import ../rules/cascade { Edge }
 import ../rules/design { Design }
@@ -38,25 +39,6 @@ test "only real differences are written, and a breakpoint with none has no query
 }
 
 expect layout_rules(Design(), :media) == ""
-
-// Reads the text as a browser of this width would, and expects each declaration to change
-// something.
-fn read_back(css: Str, width: Int) -> Map<(Text, Text), Text> {
-  var found = Map<(Text, Text), Text>(), selector = "", applies = true
-  for indented in css.lines() {
-    line = indented.trim()
-    if line.strip_prefix("@media (max-width: ")?.strip_suffix("px) \{")?.to_int() is some(edge) {
-      applies = width <= edge
-    } else if line.strip_suffix(" \{") is some(name) {
-      selector = name
-    } else if applies and line.cut_text(": ") is (property, some(value)) {
-      expect found.get((selector, property)) != value
-      found[(selector, property)] = value
-    }
-  }
-
-  found
-}
 
 // An override takes one of two values, so that it often repeats what it would inherit.
 type Step =

@@ -4,12 +4,17 @@ import ./cascade { Cascade }
 import ./design { Design }
 import ./links
 import ./settings
+import ./wording
 
 // Where a link is in its block. Pricing's plans share its one button.
 pub type Place = menu(item: Size) | button
 
 pub fn Place.address(self, block: Block) -> Str {
   if self is :menu(item) { block.content.items[item].text } else { block.content.link }
+}
+
+pub fn Place.words(self, block: Block) -> Str {
+  if self is :menu(item) { block.content.items[item].title } else { block.content.button }
 }
 
 // `target` is a position among the blocks, and the breakpoints go from the widest.
@@ -48,6 +53,48 @@ fn shown_without(cascade: Cascade, block: Block, place: Place, target: Block) ->
   }
 
   found
+}
+
+// `position` is that of the link's own block.
+pub data DeadLink { position: Size, place: Place, reason: Reason }
+
+pub fn find(design: Design) -> List<DeadLink> {
+  var found = List<DeadLink>()
+  for position, block in design.blocks {
+    for place in exported_places(block) {
+      if shows_anywhere(design.cascade, block, place)
+          and reason(design, block, place) is some(why) {
+        found.push(DeadLink { position, place, reason: why })
+      }
+    }
+  }
+
+  found
+}
+
+fn exported_places(block: Block) -> List<Place> {
+  content = block.content
+  var places = List<Place>()
+  if wording.item_kind(block.kind) == :link {
+    for i, item in content.items {
+      if not item.title.is_blank() { places.push(:menu(i)) }
+    }
+  }
+
+  lacks_plans = block.kind == :pricing and content.items.is_empty()
+  if wording.has_button(block.kind) and not content.button.is_blank() and not lacks_plans {
+    places.push(:button)
+  }
+
+  places
+}
+
+fn shows_anywhere(cascade: Cascade, block: Block, place: Place) -> Bool {
+  for at in 0..cascade.count() {
+    if link_shows(cascade, block, place, at) { return true }
+  }
+
+  false
 }
 
 pub fn Reason.describe(self, design: Design) -> Text {

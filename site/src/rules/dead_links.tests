@@ -1,4 +1,9 @@
-import ./blocks { Content }
+import html { tokens }
+import ../export/standalone
+import ../export/styles
+import ../helpers { read_back }
+import ./blocks { Content, Item }
+import ./kinds { Kind }
 import ./sample
 
 fn warning_for(design: Design, typed: Str) -> Text? {
@@ -42,4 +47,118 @@ test "a hidden block is named as the outline has it, with each breakpoint where 
   design.cascade.set(banner, 2, settings.shown)
   expect warning_for(design, "#pricing-9") == "Pricing 2 is hidden on Desktop and Phone."
   expect warning_for(design, "#banner-2") is none
+}
+
+expect find(Design()).is_empty()
+expect find(sample.page()).is_empty()
+
+// A plain model of a visitor, who has only the exported file. It doesn't know the kinds of block.
+data Written { section: Text, is_in_menu: Bool, href: Text?, words: Text = "" }
+
+fn links_in(page: Str) -> List<Written> {
+  var found = List<Written>(), section = "", open: Written? = none
+  for token in tokens(page) {
+    match token {
+      :start(tag) if tag.name == "section" => section = tag.get("id") else panic("it has an id")
+      :start(tag) if tag.name == "a" => {
+        href = tag.get("href").map(it => "{it}")
+        open = Written { section, is_in_menu: tag.get("class") != "action", href }
+      }
+      :text(words) => if open.take() is some(link) {
+        // Only Pricing's plans repeat a link, since `page_of` numbers a menu's words.
+        worded = Written { ..link, words }
+        if not found.has(worded) { found.push(worded) }
+      }
+      else => {}
+    }
+  }
+
+  found
+}
+
+// Each link that a visitor can see and that does nothing, with the breakpoints if it's for
+// reason 4.
+fn found_by_visitors(design: Design) -> List<(Text, Text, List<Size>)> {
+  screens = [1024, 640, 0].map(width => read_back(styles.layout_rules(design, :media), width))
+  links_in(standalone.html(design)).filter_map(link => {
+    href = link.href else ""
+    var is_dead = false, hidden_on = List<Size>()
+    for at, screen in screens {
+      if screen.get((".{link.section}", "display")) == "none;" { continue }
+      if link.is_in_menu and screen.get((".{link.section}", "--links-display")) == "none;" {
+        continue
+      }
+
+      if href == "" { is_dead = true }
+      if href.strip_prefix("#") is some(id) and id != "top" {
+        display = screen.get((".{id}", "display"))
+        if display != "block;" { is_dead = true }
+        if display == "none;" { hidden_on.push(at) }
+      }
+    }
+
+    if is_dead { some((link.section, link.words, hidden_on)) } else { none }
+  })
+}
+
+type Aim = blank | hash | words | top | gone | site | block(u8) | first_block | last_block
+data LinkSketch { has_words: Bool, aim: Aim }
+data Toggle { is_for_links: Bool, at: u8, is_hidden: Bool }
+data Sketch { kind: Kind, button: LinkSketch, items: List<LinkSketch>, toggles: List<Toggle> }
+
+fn Aim.typed(self, page: [Block]) -> Text {
+  match self {
+    :blank => " "
+    :hash => "#"
+    :words => "buy now"
+    :top => "#top"
+    :gone => "#banner-0"
+    :site => "example.com"
+    :block(choice) => "#{page[choice % page.size].anchor()}"
+    :first_block => " #{page[0].anchor()}"
+    :last_block => "#{page[page.size - 1].anchor()}\u{200b}"
+  }
+}
+
+// Every kind gets a button and items, even if it doesn't use them, as in a design from a file.
+fn page_of(sketches: [Sketch]) -> Design {
+  var design = Design()
+  for sketch in reverse sketches { _ = design.insert(0, sketch.kind, Content {}) }
+  page = copy design.blocks
+  for position, sketch in sketches {
+    var content = Content {
+      button: if sketch.button.has_words { "Go" } else { " " },
+      link: sketch.button.aim.typed(page),
+    }
+
+    for i, item in sketch.items {
+      title = if item.has_words { "Link {i}" } else { " " }
+      content.items.push(Item { title, text: item.aim.typed(page) })
+    }
+
+    design.set_content(page[position].id, content)
+    for toggle in sketch.toggles {
+      slot = page[position].slot(if toggle.is_for_links { :links } else { :visibility })
+      design.cascade.set(
+        slot,
+        toggle.at % 3,
+        if toggle.is_hidden { settings.hidden } else { settings.shown },
+      )
+    }
+  }
+
+  design
+}
+
+test "the list has just what visitors would find dead in the file, in its order" (
+  sketches: List<Sketch>,
+) {
+  design = page_of(sketches)
+  listed = find(design).map(link => {
+    block = design.blocks[link.position]
+    hidden_on: List<Size> = if link.reason is :hidden(_, breakpoints) { breakpoints } else { [] }
+    (block.anchor(), "{link.place.words(block)}", hidden_on)
+  })
+
+  expect listed == found_by_visitors(design)
 }
