@@ -1,5 +1,6 @@
-// Lists the overrides at narrower breakpoints, and says which of them reach the export.
+// The rows of the export dialog's tables.
 import fields
+import ../rules/dead_links
 import ../rules/design { Design }
 import ../rules/differences
 
@@ -15,6 +16,7 @@ pub data Entry {
 
 pub Entry is fields.Fields
 
+// Lists the overrides at narrower breakpoints, and says which of them reach the export.
 pub fn entries(design: Design) -> List<Entry> {
   cascade = design.cascade
   layers = differences.layers(cascade, design.slots())
@@ -38,4 +40,20 @@ pub fn entries(design: Design) -> List<Entry> {
   }
 
   found
+}
+
+pub data LinkEntry { id: Text, block: Text, words: Text, reason: Text }
+
+pub LinkEntry is fields.Fields
+
+pub fn link_entries(design: Design) -> List<LinkEntry> {
+  dead_links.find(design).map(link => {
+    block = design.blocks[link.position]
+    LinkEntry {
+      id: link.place.id(block),
+      block: design.name_of(block),
+      words: link.place.words(block),
+      reason: link.reason.describe(design),
+    }
+  })
 }

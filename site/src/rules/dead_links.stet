@@ -17,6 +17,11 @@ pub fn Place.words(self, block: Block) -> Str {
   if self is :menu(item) { block.content.items[item].title } else { block.content.button }
 }
 
+// No other link on the page has this.
+pub fn Place.id(self, block: Block) -> Text {
+  if self is :menu(item) { "{block.id}-menu-{item}" } else { "{block.id}-button" }
+}
+
 // `target` is a position among the blocks, and the breakpoints go from the widest.
 pub type Reason = nowhere | refused | missing | hidden(target: Size, breakpoints: List<Size>)
 

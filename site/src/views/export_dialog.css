@@ -5,7 +5,9 @@
 }
 
 .part { height: var(--part-height); padding: 0; --code-max-height: calc(var(--part-height) - 44px) }
-.overrides { max-height: var(--part-height) }
+.overrides, .dead-links { max-height: var(--part-height) }
+.verdict { display: flex; flex-wrap: wrap; align-items: center; gap: 2px 10px }
+.wrapped { white-space: normal; overflow-wrap: anywhere }
 .source { color: var(--hue) }
 
 @media (max-width: 560px) {

@@ -3,24 +3,31 @@ import extra/code_view
 import extra/data_table
 import widgets/dialog
 import widgets/tabs
-import ../export/report { Entry }
+import ../export/report { Entry, LinkEntry }
 import ../export/standalone
 import ../export/styles
 import ../state/files
 import ../state/project
 
 table Part  | label: Str {
+  links     | "Dead links"
   overrides | "Overrides"
   rules     | "Layout rules"
   whole     | "Whole file"
 }
 
 pub view ExportDialog(on.close) {
-  var part = Part.overrides
+  live dead = report.link_entries(project.design)
+  var part = if @dead.is_empty() { Part.overrides } else { Part.links }
   live html = standalone.html(project.design)
   live entries = report.entries(project.design)
 
-  <dialog.Dialog class="export" aria-label="Export your page" on.close={on.close()}>
+  <dialog.Dialog
+    class="export"
+    aria-label="Export your page"
+    aria-describedby="link-verdict"
+    on.close={on.close()}
+  >
     <hgroup>
       <h2>"Export your page"</h2>
       <p>
@@ -32,6 +39,14 @@ pub view ExportDialog(on.close) {
       <div><dt>"Repeats left out"</dt><dd>"{@entries.count(it => not it.is_written)}"</dd></div>
       <div><dt>"File size"</dt><dd>"{(F64(@html.size) / 1000.0).to_fixed(1)} kB"</dd></div>
     </dl>
+    <p id="link-verdict" class="verdict">
+      if @dead.is_empty() {
+        <b class="status success">"No links are dead."</b>
+      } else {
+        <b class="status danger">"{@dead.size.with_noun("link is", "links are")} dead."</b>
+      }
+      <span class="hint">"Other sites and pages aren't visited."</span>
+    </p>
     <tabs.Tabs
       id="export"
       aria-label="What to look at"
@@ -43,6 +58,7 @@ pub view ExportDialog(on.close) {
     </tabs.Tabs>
     <tabs.Panel id="export" class="part">
       match @part {
+        :links => <DeadLinks entries={@dead}/>
         :overrides => <Overrides entries={@entries}/>
         :rules => <code_view.Code
           text={styles.layout_rules(project.design, :media)}
@@ -58,6 +74,22 @@ pub view ExportDialog(on.close) {
       </button>
     </footer>
   </dialog.Dialog>
+}
+
+view DeadLinks(entries: List<LinkEntry>) {
+  live columns = [
+    data_table.column("block", "Block", sortable: false, width: 150),
+    data_table.column("words", "Link", sortable: false, width: 220, cell_class: "wrapped"),
+    data_table.column("reason", "Why it's dead", sortable: false, cell_class: "wrapped"),
+  ]
+  live table = data_table.table(entries, entry => entry.id, @columns, is_paged: false)
+
+  <data_table.Table
+    table={@table}
+    label="Dead links"
+    class="dead-links"
+    empty="There's nothing to mend."
+  />
 }
 
 // Those that are left out come first, since they're the ones that someone may wonder about.

@@ -1,4 +1,7 @@
-import test_tabs { css, open_tab }
+import json
+import test_tabs { BrowserTab, css, open_tab }
+import ../rules/blocks { Content, Item }
+import ../rules/sample
 
 with test_tabs
 
@@ -35,4 +38,157 @@ test "the dialog shows the rules and the file, and closes" {
   expect tab.has_text(css(".part"), "Halo, the sunrise lamp")
   tab.click("Close")
   expect tab.count(css(".part")) == 0
+}
+
+const nowhere = "This doesn't lead anywhere yet."
+const missing = "There's no such block on the page."
+
+fn click_all(tab: BrowserTab, buttons: [Str]) {
+  for button in buttons { tab.click(button) }
+}
+
+fn set_on(tab: BrowserTab, breakpoint: Str, block: Str, choice: Str) {
+  tab.click("Select {block}")
+  tab.click("Edit {breakpoint}")
+  click_all(tab, ["Layout", choice])
+}
+
+// Opens Export, checks that its count agrees with its list, and closes it again.
+fn listed(tab: BrowserTab) -> List<Text> {
+  tab.click("Export")
+  rows = tab.texts(css(".dead-links tbody tr")).filter(row => not row.is_empty())
+  verdict: Text = match rows.size {
+    0 => "No links are dead."
+    1 => "1 link is dead."
+    else => "{rows.size} links are dead."
+  }
+
+  expect tab.is_visible(verdict)
+  tab.click("Close")
+  rows
+}
+
+test "the sample has no dead links, though Numbers is hidden on Phone" {
+  tab = open_tab("/")
+  expect listed(tab).is_empty()
+  click_all(tab, ["Export", "Dead links"])
+  expect tab.is_visible("There's nothing to mend.")
+}
+
+test "deleting Pricing leaves four dead links, which are downloaded as they are" {
+  tab = open_tab("/")
+  click_all(tab, ["Select Pricing", "Delete from every width"])
+  expect listed(tab) == [
+    "Navigation Pricing {missing}",
+    "Navigation Order {missing}",
+    "Banner Try it for 60 nights {missing}",
+    "Footer Pricing {missing}",
+  ]
+
+  click_all(tab, ["Export", "Download index.html", "Close", "Undo"])
+  var design = sample.page()
+  design.remove(6)
+  page = tab.downloads()[0].text()
+  expect page == standalone.html(design)
+  expect page.split_text(`href="#pricing-6"`).list().size - 1 == 4
+  expect listed(tab).is_empty()
+}
+
+test "a link to a hidden block is listed only if the link shows there" {
+  tab = open_tab("/")
+  set_on(tab, "Phone", "Pricing", "Visibility: Hidden")
+  expect listed(tab) == [
+    "Navigation Order Pricing is hidden on Phone.",
+    "Banner Try it for 60 nights Pricing is hidden on Phone.",
+    "Footer Pricing Pricing is hidden on Phone.",
+  ]
+
+  click_all(tab, ["Select Banner", "Content"])
+  expect tab.texts(css(".problem")) == ["Pricing is hidden on Phone."]
+  set_on(tab, "Phone", "Banner", "Visibility: Hidden")
+  set_on(tab, "Tablet", "Footer", "Links: Hidden")
+  expect listed(tab) == ["Navigation Order Pricing is hidden on Phone."]
+}
+
+test "a block that inherits being hidden counts as hidden" {
+  tab = open_tab("/")
+  set_on(tab, "Tablet", "Pricing", "Visibility: Hidden")
+  expect listed(tab) == [
+    "Navigation Pricing Pricing is hidden on Tablet.",
+    "Navigation Order Pricing is hidden on Tablet and Phone.",
+    "Banner Try it for 60 nights Pricing is hidden on Tablet and Phone.",
+    "Footer Pricing Pricing is hidden on Tablet and Phone.",
+  ]
+
+  set_on(tab, "Phone", "Pricing", "Visibility: Shown")
+  expect listed(tab) == [
+    "Navigation Pricing Pricing is hidden on Tablet.",
+    "Navigation Order Pricing is hidden on Tablet.",
+    "Banner Try it for 60 nights Pricing is hidden on Tablet.",
+    "Footer Pricing Pricing is hidden on Tablet.",
+  ]
+}
+
+test "a link isn't listed if it has no words, or shows at no width" {
+  tab = open_tab("/")
+  click_all(tab, ["More", "Start a blank page", "Replace"])
+  click_all(tab, ["Add Navigation", "Add Banner", "Add Footer"])
+  navigation = ["Features", "Reviews", "Pricing", "Order"].map(it => "Navigation {it} {nowhere}")
+  footer = ["Features", "Reviews", "Pricing"].map(it => "Footer {it} {nowhere}")
+  expect listed(tab) == navigation + ["Banner Try it for 60 nights {nowhere}"] + footer
+  click_all(tab, ["Select Banner", "Content"])
+  tab.type("Button", "")
+  expect listed(tab) == navigation + footer
+  set_on(tab, "Desktop", "Footer", "Visibility: Hidden")
+  expect listed(tab) == navigation
+  set_on(tab, "Phone", "Footer", "Visibility: Shown")
+  expect listed(tab) == navigation + footer
+}
+
+test "the link that the plans share is listed once, and not at all without them" {
+  tab = open_tab("/")
+  click_all(tab, ["Select Pricing", "Content"])
+  tab.type("Button's link", "buy now")
+  expect listed(tab)
+    == ["Pricing Order now This isn't a web, mail or phone link, so it won't be exported."]
+  click_all(tab, ["Remove Plan 3", "Remove Plan 2", "Remove Plan 1"])
+  expect listed(tab).is_empty()
+}
+
+// Opens the sample, with this many dead links in its footer.
+fn with_long_menu(count: Size) -> BrowserTab {
+  var design = sample.page()
+  design.set_content(8, Content {
+    items: List.filled_by(count, i => Item { title: "Page {i + 1}" }),
+  })
+
+  tab = open_tab("/")
+  tab.resize(1280, 720)
+  tab.store(:local, "design", json.encode(design))
+  tab
+}
+
+fn is_inside(tab: BrowserTab, inner: Str, outer: Str) -> Bool {
+  (box, frame) = (tab.bounding_box(inner), tab.bounding_box(outer))
+  frame.y <= box.y and box.y + box.height <= frame.y + frame.height
+}
+
+test "the count and Download stay in sight, however long the list is" {
+  tab = with_long_menu(300)
+  tab.click("Export")
+  expect tab.is_visible("300 links are dead.")
+  expect is_inside(tab, css(".verdict"), css(".export"))
+  expect is_inside(tab, "Download index.html", css(".export"))
+  box = tab.bounding_box(css(".export"))
+  expect box.y >= 0.0 and box.y + box.height <= 720.0
+}
+
+test "long words and reasons aren't cut off" {
+  tab = open_tab("/")
+  tab.resize(700, 720)
+  tab.click("Content")
+  tab.type("Button", "Sunrise".repeat(9))
+  tab.type("Button's link", "buy now")
+  tab.click("Export")
+  expect not tab.overflows_horizontally(css(".export, .dead-links, .dead-links td"))
 }
