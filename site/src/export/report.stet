@@ -42,7 +42,7 @@ pub fn entries(design: Design) -> List<Entry> {
   found
 }
 
-pub data LinkEntry { id: Text, block: Text, words: Text, reason: Text }
+pub data LinkEntry { id: Text, block_id: Int, block: Text, words: Text, reason: Text }
 
 pub LinkEntry is fields.Fields
 
@@ -51,6 +51,7 @@ pub fn link_entries(design: Design) -> List<LinkEntry> {
     block = design.blocks[link.position]
     LinkEntry {
       id: link.place.id(block),
+      block_id: block.id,
       block: design.name_of(block),
       words: link.place.words(block),
       reason: link.reason.describe(design),

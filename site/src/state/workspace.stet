@@ -9,11 +9,18 @@ pub table Panel | label: Str {
   content       | "Content"
 }
 
+// A narrow window has room for just one of these.
+pub table Tool  | label: Str {
+  inspector | "Selected block"
+  sidebar   | "Whole page"
+}
+
 pub type Overlay = exporting | commands
 
 pub var overlay: Overlay? = none
 pub var is_side_by_side = false
 pub var panel = Panel.layout
+pub var tool = Tool.inspector
 pub var width: Size = 1280
 
 // Edits go to the breakpoint that the preview's width belongs to, so the two can't disagree.
@@ -30,6 +37,8 @@ pub fn toggle_side_by_side() { @is_side_by_side = not @is_side_by_side }
 
 pub fn show_panel(chosen: Panel) { @panel = chosen }
 
+pub fn show_tool(chosen: Tool) { @tool = chosen }
+
 pub fn select(id: Int) { @selected_id = id }
 
 // Selects a block, and scrolls every preview to it.
@@ -39,6 +48,32 @@ pub action go_to_block(id: Int) {
   select(id)
   await next_draw()
   for drawn in document.query_selector_all(".slot-{id}") { drawn.scroll_into_view(block: :nearest) }
+}
+
+// Puts the focus in a link's address field, whatever was covering it.
+pub fn go_to_link(block_id: Int, link_id: Str) {
+  @overlay = none
+  @tool = :inspector
+  @panel = :content
+  go_to_block(block_id)
+  Window.focus("address-{link_id}")
+  Window.scroll_into_view("link-{link_id}")
+  @has_just_gone_to_link = true
+}
+
+var has_just_gone_to_link = false
+
+// A double click's second press lands behind the dialog that its first closed, and would take the
+// focus from the field.
+task keep_focus_on_link {
+  document.on_mousedown(
+    press => if @has_just_gone_to_link and press.detail > 1 {
+      press.prevent_default()
+    } else {
+      @has_just_gone_to_link = false
+    },
+    capture: true,
+  )
 }
 
 pub fn set_width(wanted: Int) { @width = wanted.clamp(least_width, most_width) }

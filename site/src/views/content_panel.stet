@@ -153,9 +153,10 @@ view Link(label: Str, block: Block, place: Place, on.write: Text) {
   live anchors = project.design.blocks.map(it => "#{it.anchor()}")
   text = place.address(block)
 
-  <div class="link-field">
+  <div class="link-field" id="link-{place.id(block)}">
     <span aria-hidden="true">{label}</span>
     <combobox.Combobox
+      id="address-{place.id(block)}"
       aria-label={label}
       placeholder="example.com, or # for a block"
       text={text}

@@ -8,6 +8,7 @@
 .overrides, .dead-links { max-height: var(--part-height) }
 .verdict { display: flex; flex-wrap: wrap; align-items: center; gap: 2px 10px }
 .wrapped { white-space: normal; overflow-wrap: anywhere }
+.row-link { text-align: start; text-decoration: underline; white-space: normal }
 .source { color: var(--hue) }
 
 @media (max-width: 560px) {

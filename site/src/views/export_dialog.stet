@@ -8,6 +8,7 @@ import ../export/standalone
 import ../export/styles
 import ../state/files
 import ../state/project
+import ../state/workspace
 
 table Part  | label: Str {
   links     | "Dead links"
@@ -89,7 +90,21 @@ view DeadLinks(entries: List<LinkEntry>) {
     label="Dead links"
     class="dead-links"
     empty="There's nothing to mend."
-  />
+  >
+    view cell(entry, field) {
+      if field == "words" {
+        <button
+          class="link row-link"
+          aria-label="Mend {entry.words} in {entry.block}"
+          on.click={workspace.go_to_link(entry.block_id, entry.id)}
+        >
+          {entry.words}
+        </button>
+      } else {
+        "{@table.cell_text(entry, field)}"
+      }
+    }
+  </data_table.Table>
 }
 
 // Those that are left out come first, since they're the ones that someone may wonder about.

@@ -1,5 +1,5 @@
 import json
-import test_tabs { BrowserTab, css, open_tab }
+import test_tabs { BrowserTab, css, open_tab, role }
 import ../rules/blocks { Content, Item }
 import ../rules/sample
 
@@ -191,4 +191,57 @@ test "long words and reasons aren't cut off" {
   tab.type("Button's link", "buy now")
   tab.click("Export")
   expect not tab.overflows_horizontally(css(".export, .dead-links, .dead-links td"))
+}
+
+fn address_of(item: Int) -> Text { css("[aria-label='Link {item}'] [role=combobox]") }
+
+test "choosing an entry leads to its address, where it can be mended" {
+  tab = open_tab("/")
+  click_all(tab, ["Select Pricing", "Delete from every width", "Export", "Mend Pricing in Footer"])
+  expect tab.count(css(".export")) == 0 and tab.texts(css(".inspector h2")) == ["Footer"]
+  expect tab.is_focused(address_of(3)) and tab.texts(css(".problem")) == [missing]
+  tab.type(address_of(3), "#top")
+  expect tab.count(css(".problem")) == 0
+  expect listed(tab).size == 3
+}
+
+test "an entry can be chosen by keys alone, which changes nothing and leaves nothing to undo" {
+  tab = with_long_menu(40)
+  saved = tab.stored(:local, "design")
+  tab.press("e")
+  tab.focus(role(:tab, "Dead links"))
+  for _ in 0..50 {
+    if not tab.is_focused("Mend Page 40 in Footer") { tab.press("tab") }
+  }
+
+  tab.press(each("enter", "space"))
+  expect tab.is_focused(address_of(40))
+  expect tab.stored(:local, "design") == saved and tab.is_disabled("Undo")
+}
+
+test "the chosen address and its warning are in sight, even where the inspector wasn't" {
+  tab = with_long_menu(12)
+  if each(false, true) {
+    tab.resize(390, 720)
+    tab.click("Whole page")
+  }
+
+  // The second time, the block is already selected, and the field is above those in sight.
+  for item in [6, 1] {
+    tab.click("Export")
+    tab.click("Mend Page {item} in Footer")
+    expect tab.is_focused(address_of(item))
+    expect is_inside(tab, css("[aria-label='Link {item}'] .link-field"), css(".inspector"))
+  }
+}
+
+test "a button's entry leads to the button's link, from anywhere in its row, by one click or two" {
+  tab = open_tab("/")
+  tab.resize(1280, 720)
+  click_all(tab, ["Add Navigation", "Select Numbers", "Export"])
+  saved = tab.stored(:local, "design")
+  row = css(".dead-links tr:has([aria-label='Mend Order in Navigation 2'])")
+  if each(false, true) { tab.double_click(row) } else { tab.click(row) }
+  expect tab.texts(css(".inspector h2")) == ["Navigation 2"] and tab.is_focused("Button's link")
+  expect tab.stored(:local, "design") == saved
 }

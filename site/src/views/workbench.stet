@@ -2,6 +2,7 @@
 import extra/panes { Pane, Panes }
 import widgets/tabs
 import ../state/typing
+import ../state/workspace { Tool }
 import ./inspector { Inspector }
 import ./sidebar { Sidebar }
 import ./stage { Stage }
@@ -15,11 +16,6 @@ const side_by_side = [
 const stacked = [Pane { label: "Preview", least: 200 }, Pane { label: "Tools", least: 120 }]
 const narrow_window = "(max-width: 980px)"
 
-table Tool  | label: Str {
-  inspector | "Selected block"
-  sidebar   | "Whole page"
-}
-
 pub view Workbench() {
   var is_narrow = Window.matches_media(narrow_window)
 
@@ -28,6 +24,7 @@ pub view Workbench() {
       await Window.wait_for(["resize"])
       if Window.matches_media(narrow_window) != @is_narrow { await typing.finish() }
       @is_narrow = Window.matches_media(narrow_window)
+      if not @is_narrow { workspace.show_tool(:inspector) }
     }
   }
 
@@ -51,21 +48,19 @@ pub view Workbench() {
 }
 
 view Tools() {
-  var tool = Tool.inspector
-
   <div class="tools">
     <tabs.Tabs
       id="tools"
       class="switcher"
       aria-label="Tools"
       items={Tool.all}
-      selected={@tool}
-      on.select={@tool = value}
+      selected={workspace.tool}
+      on.select={workspace.show_tool(value)}
     >
       view label(item) { {item.label} }
     </tabs.Tabs>
     <tabs.Panel id="tools" class="tool">
-      if @tool == :inspector { <Inspector/> } else { <Sidebar/> }
+      if workspace.tool == :inspector { <Inspector/> } else { <Sidebar/> }
     </tabs.Panel>
   </div>
 }
