@@ -51,14 +51,19 @@ pub action go_to_block(id: Int) {
 }
 
 // Puts the focus in a link's address field, whatever was covering it.
-pub fn go_to_link(block_id: Int, link_id: Str) {
+pub action go_to_link(block_id: Int, link_id: Text) {
+  restart if running
+
   @overlay = none
   @tool = :inspector
   @panel = :content
   go_to_block(block_id)
   Window.focus("address-{link_id}")
-  Window.scroll_into_view("link-{link_id}")
   @has_just_gone_to_link = true
+
+  // At the bottom, it could be under the toast that says its block was deleted.
+  await next_draw()
+  if document.get_element_by_id("address-{link_id}") is some(field) { field.scroll_into_view(block: :center) }
 }
 
 var has_just_gone_to_link = false

@@ -153,7 +153,7 @@ view Link(label: Str, block: Block, place: Place, on.write: Text) {
   live anchors = project.design.blocks.map(it => "#{it.anchor()}")
   text = place.address(block)
 
-  <div class="link-field" id="link-{place.id(block)}">
+  <div class="link-field">
     <span aria-hidden="true">{label}</span>
     <combobox.Combobox
       id="address-{place.id(block)}"

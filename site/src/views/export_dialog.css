@@ -1,7 +1,7 @@
 .export {
   width: min(860px, 100vw - 24px);
   max-width: none;
-  --part-height: clamp(200px, 100dvh - 420px, 520px);
+  --part-height: clamp(200px, 100dvh - 455px, 520px);
 }
 
 .part { height: var(--part-height); padding: 0; --code-max-height: calc(var(--part-height) - 44px) }

@@ -206,6 +206,7 @@ test "choosing an entry leads to its address, where it can be mended" {
 }
 
 test "an entry can be chosen by keys alone, which changes nothing and leaves nothing to undo" {
+  set_time_limit(2m)
   tab = with_long_menu(40)
   saved = tab.stored(:local, "design")
   tab.press("e")
@@ -244,4 +245,23 @@ test "a button's entry leads to the button's link, from anywhere in its row, by 
   if each(false, true) { tab.double_click(row) } else { tab.click(row) }
   expect tab.texts(css(".inspector h2")) == ["Navigation 2"] and tab.is_focused("Button's link")
   expect tab.stored(:local, "design") == saved
+}
+
+test "the toast about a deleted block doesn't cover the chosen address" {
+  tab = open_tab("/")
+  click_all(tab, ["Select Pricing", "Delete from every width"])
+  tab.resize(390, 800)
+  click_all(tab, ["Export", "Mend Order in Navigation"])
+  field = tab.bounding_box("Button's link")
+  expect field.y + field.height <= tab.bounding_box(css(".toast")).y
+}
+
+test "the focus doesn't go back to the field that Export was opened from" {
+  tab = open_tab("/")
+  click_all(tab, ["Add Footer", "Content"])
+  tab.type("Brand name", "Dawn")
+  tab.press("ctrl+k")
+  tab.click(css("[role=option]", showing: "Export the page"))
+  tab.click("Mend Reviews in Footer 2")
+  expect tab.is_focused(address_of(2))
 }

@@ -1,4 +1,5 @@
-.inspector { height: 100%; overflow-y: auto; scroll-padding-top: 110px }
+.inspector { height: 100%; overflow-y: auto }
+.inspector:has(.scope) { scroll-padding-top: 110px }
 header { display: flex; align-items: center; padding: 10px 10px 4px 16px }
 h2 { margin: 0 auto 0 0; font-size: 16px }
 .empty { margin: 16px }
