@@ -10,9 +10,9 @@ pub table Panel | label: Str {
 }
 
 // A narrow window has room for just one of these.
-pub table Tool  | label: Str {
-  inspector | "Selected block"
-  sidebar   | "Whole page"
+pub table Tool | label: Str {
+  inspector    | "Selected block"
+  sidebar      | "Whole page"
 }
 
 pub type Overlay = exporting | commands
@@ -63,7 +63,9 @@ pub action go_to_link(block_id: Int, link_id: Text) {
 
   // At the bottom, it could be under the toast that says its block was deleted.
   await next_draw()
-  if document.get_element_by_id("address-{link_id}") is some(field) { field.scroll_into_view(block: :center) }
+  if document.get_element_by_id("address-{link_id}") is some(field) {
+    field.scroll_into_view(block: :center)
+  }
 }
 
 var has_just_gone_to_link = false
