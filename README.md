@@ -70,6 +70,12 @@ The export:
 - If those values are read as a browser reads them, where the last match wins, each width gets the values that were designed for it.
 - The address that's chosen for a link is a web, mail or phone address, or else starts with `#` or `/`, so a browser never takes a site's name for a file's. The one for a picture, in site/src/export, is a `data:` address, and a picture that has a good one is never passed over.
 
+Dead links:
+
+- If a visitor at any width can see a link that's dead there for one of the four reasons, it's in the list, once. No other link is.
+- The list is in the page's order, with a menu's links before its button.
+- Each link is given the first reason that applies. The fourth has the block that the link names, and just the breakpoints where the link shows and that block is hidden, widest first.
+
 The proofs stop at those values. They say nothing of the text that's exported, of what a browser draws, or of what the controls pass to the rules.
 
 These are **checked at run time**:
@@ -85,6 +91,8 @@ These are **only tested**:
 - That each setting has its effect, and that the export is laid out as the preview is. A script changes every setting of each of the sample's eight blocks, and measures both pages in Chromium, on both sides of each edge.
 - That the export has no script and loads nothing. Tests put hostile text in every field of every kind of block, including a picture's address and description, and allow only the tags, attributes and addresses on a list.
 - That a link leads to the site or the mailbox that was typed, and that a good link is accepted at all.
+- That the links which are checked are those in the file. A test compares the list with what visitors would find in the HTML and CSS of random pages. The proofs also take on trust how an address is trimmed, and which are refused.
+- The wording of a dead link's entry, that choosing it reaches its field and changes nothing, and that Download stays in sight.
 - That a saved design reads back the same, that names are tidied, which ones look alike, and which names an old design is given.
 - Dragging, Undo, files, pictures, full storage, working in two tabs, and keeping what's half typed.
 
@@ -117,7 +125,7 @@ The owner has decided all of these.
 
 | Where | What |
 |-|-|
-| site/src/rules | The design and its claims, with no vars or views. Start at cascade.stet, and then differences.stet |
+| site/src/rules | The design and its claims, with no vars or views. Start at cascade.stet, and then differences.stet and dead_links.stet |
 | site/src/export | Turns a design into elements, CSS and HTML. The preview uses the same elements and CSS, with container queries in place of media queries |
 | site/exported.css | The styles that every exported page shares |
 | site/src/state | What the editor holds, and the changes that can be made to it |
