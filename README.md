@@ -29,7 +29,7 @@ A link *shows* at a breakpoint if its block is shown there, and for a menu link,
 3. It names a block that isn't on the page. `#top` is good, in capitals too, since browsers take it to the top.
 4. It names a block that's hidden at a breakpoint where the link shows. The reason names that block and each such breakpoint, widest first.
 
-Export says how many are dead, and lists them in the page's order, with a menu's links before its button. Choosing one takes you to its address field, and changes nothing. Dead links never stop a download, or alter the file.
+Export says how many are dead. If any are, it opens on their list, which is in the page's order, with a menu's links before its button. Choosing one takes you to its address field, and changes nothing. Dead links never stop a download, or alter the file.
 
 A link's own field gives the same reasons, even while the link has no words or no plans. It gives the first three even if the link shows nowhere.
 

@@ -100,6 +100,7 @@ test "a blank page takes a dropped block, and exports with no queries" {
   tab.drag("Add Banner", css(".blank"))
   expect outline_of(tab) == ["Banner"]
   tab.click("Export")
+  tab.click("Overrides")
   expect tab.is_visible("No narrower width overrides anything.")
   tab.click("Download index.html")
   expect not tab.downloads()[0].text().contains("@media")
