@@ -9,12 +9,19 @@ It's written in Stet, whose pages are experimental. It has only been tried in Ch
     stet test --thorough --scripts   # needs Chromium and Python too
     stet release                     # writes the site to site/dist
 
+## Open questions
+
+The ticket on cramped blocks leaves these open. Each is built as it's given here.
+
+- Does a no-break space end a word? It does, since it's white space, though a browser won't break a line there.
+- Does a character that can't be seen, such as a soft hyphen or a zero-width space, count as a letter? It doesn't, and nor does it end a word.
+
 ## Using it
 
 1. **Drop in blocks.** Drag one from the left into the preview, or click it to add it after the selected block. Double-click a block to change its words or its picture.
 2. **Drag the preview's edge,** or pick Desktop, Tablet or Phone. You're always editing the breakpoint that the preview's width belongs to. The button beside those changes the breakpoints, and Compare shows them all at once.
 3. **Adjust the layout.** Each setting says "Set here" or, say, "From Tablet". The bar under it has its value at every breakpoint, in the color of the one that it came from. The round arrow clears an override.
-4. **Export** gives you one HTML file, which has no scripts and loads nothing. It also lists any dead links.
+4. **Export** gives you one HTML file, which has no scripts and loads nothing. It also lists any dead links and cramped blocks.
 
 Ctrl+K or ⌘K lists the commands and their keys. The ⋯ menu saves the design to a file, or starts a blank page.
 
@@ -33,8 +40,27 @@ Export says how many are dead. If any are, it opens on their list, which is in t
 
 A link's own field gives the same reasons, even while the link has no words or no plans. It gives the first three even if the link shows nowhere.
 
+## Cramped blocks
+
+Each block is judged at each breakpoint where it's shown, by its values there. The *test width* is the breakpoint's narrowest width from 320 up, or its edge if that's under 320. A block's *room* is the test width less twice Sides, and at most 1160. A *column* is the room, less the Gaps between columns, divided by Columns. Columns and limits are rounded down.
+
+Three settings, in this order, are *cramped* when they're over their limit:
+
+1. **Sides:** a tenth of the test width, less 8.
+2. **Columns,** if the block has it: the most that leave a column at least ten times Text size. One is always allowed.
+3. **Heading size:** the space divided by 0.6 times the letters, but never under 16. The space is a column for a banner, and the room otherwise. The letters are those of the longest word in the heading or brand name, as a reader sees them, but at least 10 for a banner, at least 14 otherwise, and at most 20.
+
+Where a banner's picture is hidden, its Columns is never cramped, and its space is the room.
+
+- In the inspector, a cramped setting gives the test width and its limit. The first in that order has a button that sets the limit.
+- The outline names the breakpoints where each block is cramped.
+- Export says how many blocks are cramped, and lists each block and breakpoint, in the page's order and then widest first. It opens on that list if there are entries and no dead links. Choosing one selects the block, previews the test width and focuses its first cramped setting. Warnings never stop a download.
+
+**Fit block** is in the inspector, and **Fit page** is beside the outline and in Export. Both are commands too. Fit goes from the second widest breakpoint to the narrowest, and judges the three settings in order, each after the changes so far. A cramped one gets an ordinary override at its limit, unless it already has one there. Fit says how many it added, and how many are still cramped, counting a setting once for each breakpoint. It's one step to undo, or none if it added nothing. Nothing is fitted unasked.
+
 ## Limits
 
+- What's cramped is an estimate, which measures no real text. Wide letters, a word of over 20, or a long word outside the heading can still be split with no warning, and a block that's warned of may look fine.
 - Other sites and pages aren't visited, so a link to one that's gone isn't listed.
 - A browser that's killed can lose up to a minute of saves. They stay in its local storage all the same, where a rollback can find them.
 
