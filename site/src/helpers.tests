@@ -1,4 +1,8 @@
 import test_tabs { BrowserTab, css }
+import ./rules/cramped
+import ./rules/design { Design }
+import ./rules/kinds { Kind }
+import ./rules/templates
 
 // How many of the matching elements the browser has put on their first row.
 pub fn columns_of(tab: BrowserTab, selector: Str) -> Int {
@@ -39,4 +43,20 @@ pub fn read_back(rules: Str, width: Int) -> Map<(Text, Text), Text> {
   }
 
   found
+}
+
+// A blank page, after a block of each of these kinds has been added.
+pub fn new_page(added: [Kind]) -> Design {
+  var page = Design()
+  for kind in added { _ = page.insert(page.blocks.size, kind, templates.content_for(kind)) }
+  page
+}
+
+// All that's cramped, with its limits.
+pub fn warnings(page: Design) -> List<Text> {
+  cramped.find(page).map(spot => {
+    block = page.blocks[spot.position]
+    limits = cramped.excesses(page.cascade, block, spot.at).map(it => "{it.setting.label} {it.limit}")
+    "{page.name_of(block)} on {page.cascade.breakpoints[spot.at].name}: {limits.join(", ")}"
+  })
 }
