@@ -1,4 +1,5 @@
-import test_tabs { BrowserTab, css }
+import json
+import test_tabs { BrowserTab, css, open_tab }
 import ./rules/cramped
 import ./rules/design { Design }
 import ./rules/kinds { Kind }
@@ -60,3 +61,14 @@ pub fn warnings(page: Design) -> List<Text> {
     "{page.name_of(block)} on {page.cascade.breakpoints[spot.at].name}: {limits.join(", ")}"
   })
 }
+
+// Opens the editor on such a page, with its first block selected and nothing to undo.
+pub fn open_page(added: [Kind]) -> BrowserTab {
+  tab = open_tab("/")
+  tab.store(:local, "design", json.encode(new_page(added)))
+  tab.click("Select {added[0].label}")
+  tab
+}
+
+// The inspector's warnings, from the top.
+pub fn cramped_settings(tab: BrowserTab) -> List<Text> { tab.texts(css(".setting .cramped p")) }

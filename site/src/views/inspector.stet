@@ -2,6 +2,7 @@
 import icons
 import widgets/tabs
 import ../rules/blocks { Block }
+import ../rules/cramped
 import ../state/arranging
 import ../state/overrides
 import ../state/project
@@ -51,6 +52,7 @@ pub view Inspector() {
 
 view LayoutPanel(block: Block) {
   live count = overrides.count(block, workspace.at)
+  live excesses = cramped.excesses(project.cascade, block, workspace.at)
 
   <div class="scope at-{workspace.at}">
     <div class="place">
@@ -66,7 +68,7 @@ view LayoutPanel(block: Block) {
       {reach_of_edits(workspace.at == 0, workspace.at == project.cascade.count() - 1)}
     </p>
   </div>
-  for slot in block.slots() key slot.setting { <SettingRow slot={slot}/> }
+  for slot in block.slots() key slot.setting { <SettingRow slot={slot} excesses={@excesses}/> }
 }
 
 table reach_of_edits(is_widest: Bool, is_narrowest: Bool) -> Str {

@@ -1,5 +1,5 @@
 import test_tabs { css, open_tab }
-import ../helpers { columns_of, enter, origin_of, stream_of }
+import ../helpers { columns_of, cramped_settings, enter, open_page, origin_of, stream_of }
 
 with test_tabs
 
@@ -92,4 +92,36 @@ test "the banner is drawn with the spacing and the order that were set" {
   expect words.y - picture.y - picture.height == 44.0
   tab.click("Picture: Hidden")
   expect not tab.is_visible(css(".banner .picture"))
+}
+
+test "each cramped setting gives its limit, and the first to be judged has a button that sets it" {
+  tab = open_page([:banner])
+  expect cramped_settings(tab).is_empty()
+  tab.click("Edit Tablet")
+  expect cramped_settings(tab) == ["Cramped at 640px. The limit is 38px."]
+  tab.click("Edit Phone")
+  expect cramped_settings(tab)
+    == ["1", "24px", "16px"].map(it => "Cramped at 320px. The limit is {it}.")
+  expect tab.texts(css(".cramped button")) == ["Set to 24px"]
+  tab.click("Set to 24px: Sides")
+  expect stream_of(tab, "gutter") == ["56px", "56px", "24px"]
+    and origin_of(tab, "gutter") == "Set here"
+  expect tab.is_focused(css("#setting-gutter"))
+  tab.click("Set to 1: Columns")
+  expect cramped_settings(tab) == ["Cramped at 320px. The limit is 45px."]
+  tab.click("Undo")
+  expect cramped_settings(tab).size == 2 and stream_of(tab, "gutter")[2] == "24px"
+}
+
+test "a warning follows each edit, and its button works at the widest breakpoint too" {
+  tab = open_page([:features])
+  enter(tab, "Sides in pixels", "94")
+  expect cramped_settings(tab).is_empty()
+  tab.type("Sides", "95")
+  expect cramped_settings(tab) == ["Cramped at 1024px. The limit is 94px."]
+  tab.click("Visibility: Hidden")
+  expect cramped_settings(tab).is_empty()
+  tab.click("Visibility: Shown")
+  tab.click("Set to 94px: Sides")
+  expect cramped_settings(tab).is_empty() and stream_of(tab, "gutter") == ["94px", "94px", "94px"]
 }

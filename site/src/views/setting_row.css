@@ -26,6 +26,11 @@
 .origin.own { background: var(--hue); color: var(--background) }
 .origin.default { background: var(--muted); color: var(--muted-foreground) }
 
+.cramped { display: flex; align-items: center; gap: 6px; font-size: 12px; line-height: 1.3 }
+.cramped :global(svg) { flex: none; color: var(--warning) }
+.cramped p { flex: 1; margin: 0 }
+.cramped button { flex: none; font-size: 12px }
+
 .slider {
   display: grid;
   grid-template-columns: 1fr 52px;

@@ -1,5 +1,6 @@
 // One setting in the inspector: its control, where its value came from, and how it flows.
 import icons { Icon }
+import ../rules/cramped { Excess }
 import ../rules/kinds { Slot }
 import ../rules/origins
 import ../state/overrides
@@ -7,7 +8,8 @@ import ../state/project
 import ../state/workspace
 import ./breakpoint_bar { DeviceIcon }
 
-pub view SettingRow(slot: Slot) {
+// `excesses` has all of the block's cramped settings at this breakpoint.
+pub view SettingRow(slot: Slot, excesses: List<Excess>) {
   live current = project.cascade.value(slot, workspace.at)
   live source = project.cascade.source(slot, workspace.at)
   live origin = origins.of(project.cascade, slot, workspace.at)
@@ -32,8 +34,31 @@ pub view SettingRow(slot: Slot) {
       <Choices slot={slot} current={@current}/>
     }
     <Stream slot={slot}/>
+    if excesses.find_where(it => it.setting == slot.setting) is some(rank) {
+      <Warning slot={slot} limit={excesses[rank].limit} is_first={rank == 0}/>
+    }
     if @origin is :repeated(_) {
       <p class="hint">"This override changes nothing for now, so the export leaves it out."</p>
+    }
+  </div>
+}
+
+// Only the first has a button, since mending it may raise the limits of the others.
+view Warning(slot: Slot, limit: Int, is_first: Bool) {
+  live width = cramped.test_width(project.cascade, workspace.at)
+  live most = slot.setting.describe(limit)
+
+  <div class="cramped">
+    <Icon name={icons.triangle_alert}/>
+    <p>"Cramped at {@width}px. The limit is {@most}."</p>
+    if is_first {
+      <button
+        class="small"
+        aria-label="Set to {@most}: {slot.setting.label}"
+        on.click={overrides.set(slot, limit)}
+      >
+        "Set to {@most}"
+      </button>
     }
   </div>
 }
