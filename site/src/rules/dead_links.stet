@@ -5,6 +5,7 @@ import ./design { Design }
 import ./kinds { Slot }
 import ./links
 import ./settings
+import ./widths
 import ./wording
 
 // Where a link is in its block. Pricing's plans share its one button.
@@ -270,12 +271,8 @@ pub fn Reason.describe(self, design: Design) -> Text {
     :refused => "This isn't a web, mail or phone link, so it won't be exported."
     :missing => "There's no such block on the page."
     :hidden(target, breakpoints) => {
-      names = breakpoints.map(at => "{design.cascade.breakpoints[at].name}")
-      "{design.name_of(design.blocks[target])} is hidden on {in_words(names)}."
+      names = widths.names_of(design.cascade, breakpoints)
+      "{design.name_of(design.blocks[target])} is hidden on {names}."
     }
   }
-}
-
-fn in_words(names: [Text]) -> Text {
-  if names.size <= 2 { names.join(" and ") } else { "{names[0]}, {in_words(names[1..])}" }
 }

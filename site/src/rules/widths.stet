@@ -36,6 +36,15 @@ pub fn describe(cascade: Cascade, at: Size) -> Text {
   }
 }
 
+// Such as "Desktop, Tablet and Phone".
+pub fn names_of(cascade: Cascade, breakpoints: [Size]) -> Text {
+  in_words(breakpoints.map(at => "{cascade.breakpoints[at].name}"))
+}
+
+fn in_words(names: [Text]) -> Text {
+  if names.size <= 2 { names.join(" and ") } else { "{names[0]}, {in_words(names[1..])}" }
+}
+
 test "each breakpoint is described, and previewed at a width of its own" {
   var cascade = Cascade.usual()
   _ = cascade.add("Large phone", 700)

@@ -13,21 +13,35 @@
 .entry {
   display: flex;
   flex: 1;
+  flex-wrap: wrap;
   align-items: center;
-  gap: 3px;
+  gap: 0 3px;
   width: 100%;
   min-width: 0;
-  height: 30px;
+  min-height: 30px;
+  padding-block: 4px;
   background: none;
   font-size: 13px;
 }
 
 .block-name {
   overflow: hidden;
-  margin-inline-end: auto;
+  flex: 1;
   text-overflow: ellipsis;
   white-space: nowrap;
 }
+
+.cramped-on {
+  display: flex;
+  gap: 4px;
+  width: 100%;
+  font-size: 11px;
+  font-weight: 400;
+  line-height: 14px;
+  overflow-wrap: anywhere;
+}
+
+.cramped-on :global(svg) { flex: none; width: 12px; height: 14px; color: var(--warning) }
 
 .mark {
   display: grid;

@@ -2,6 +2,8 @@
 import icons { Icon }
 import extra/sortable { Sortable }
 import ../rules/blocks { Block }
+import ../rules/cramped
+import ../rules/widths
 import ../state/arranging
 import ../state/overrides
 import ../state/project
@@ -23,10 +25,12 @@ pub view Outline() {
 
 view Entry(block: Block) {
   live name = project.design.name_of(block)
+  live cramped_on = cramped.breakpoints(project.cascade, block)
 
   <button
     class="plain entry"
     aria-label="Select {@name}"
+    aria-describedby={if @cramped_on.is_empty() { none } else { "cramped-{block.id}" }}
     aria-current={workspace.selected?.id == block.id}
     on.click={workspace.go_to_block(block.id)}
   >
@@ -45,6 +49,12 @@ view Entry(block: Block) {
           "{count}"
         </span>
       }
+    }
+    if not @cramped_on.is_empty() {
+      <span class="cramped-on" id="cramped-{block.id}">
+        <Icon name={icons.triangle_alert}/>
+        "Cramped on {widths.names_of(project.cascade, @cramped_on)}"
+      </span>
     }
   </button>
 }
