@@ -72,3 +72,5 @@ pub fn open_page(added: [Kind]) -> BrowserTab {
 
 // The inspector's warnings, from the top.
 pub fn cramped_settings(tab: BrowserTab) -> List<Text> { tab.texts(css(".setting .cramped p")) }
+
+pub fn last_toast(tab: BrowserTab) -> Text { tab.texts(css(".toast"))[0].replace(" ×", "") }

@@ -2,6 +2,7 @@
 import widgets/shortcuts { Command }
 import ../rules/kinds { Kind }
 import ./arranging
+import ./fitting
 import ./project
 import ./typing
 import ./workspace
@@ -14,6 +15,8 @@ pub type Action =
   | add(Kind)
   | duplicate
   | delete
+  | fit_block
+  | fit_page
   | show(workspace.Overlay)
 
 const fixed: List<Command<Action>> = [
@@ -22,6 +25,8 @@ const fixed: List<Command<Action>> = [
   Command { id: :compare, label: "Compare all widths", keys: "c" },
   Command { id: :duplicate, label: "Duplicate the block", keys: "mod+d" },
   Command { id: :delete, label: "Delete the block from every width", keys: "delete" },
+  Command { id: :fit_block, label: "Fit block" },
+  Command { id: :fit_page, label: "Fit page" },
   Command { id: :show(:exporting), label: "Export the page", keys: "e" },
   Command { id: :show(:commands), label: "Find a command", keys: "mod+k" },
 ]
@@ -50,6 +55,8 @@ pub action perform(chosen: Action) {
     :add(kind) => arranging.add(kind)
     :duplicate => arranging.duplicate_selected()
     :delete => arranging.delete_selected()
+    :fit_block => fitting.fit_selected()
+    :fit_page => fitting.fit_page()
     :show(overlay) => workspace.show_overlay(overlay)
   }
 }

@@ -2,6 +2,7 @@
 .inspector:has(.scope) { scroll-padding-top: 110px }
 header { display: flex; align-items: center; padding: 10px 10px 4px 16px }
 h2 { margin: 0 auto 0 0; font-size: 16px }
+.fit { flex: none; margin-inline: 6px }
 .empty { margin: 16px }
 
 .scope { position: sticky; top: 0; z-index: 1; padding: 10px 16px; background: var(--hue-soft) }

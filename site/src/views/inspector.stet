@@ -4,6 +4,7 @@ import widgets/tabs
 import ../rules/blocks { Block }
 import ../rules/cramped
 import ../state/arranging
+import ../state/fitting
 import ../state/overrides
 import ../state/project
 import ../state/workspace { Panel }
@@ -17,6 +18,7 @@ pub view Inspector() {
     if workspace.selected is some(block) {
       <header>
         <h2>{project.design.name_of(block)}</h2>
+        <button class="small fit" on.click={fitting.fit_selected()}>"Fit block"</button>
         <IconButton
           label="Duplicate"
           icon={icons.copy_icon}
