@@ -1,5 +1,6 @@
 // The rows of the export dialog's tables.
 import fields
+import ../rules/cramped
 import ../rules/dead_links
 import ../rules/design { Design }
 import ../rules/differences
@@ -55,6 +56,33 @@ pub fn link_entries(design: Design) -> List<LinkEntry> {
       block: design.name_of(block),
       words: link.place.words(block),
       reason: link.reason.describe(design),
+    }
+  })
+}
+
+pub data CrampedEntry {
+  id: Text,
+  block_id: Int,
+  block: Text,
+  at: Size,
+  breakpoint: Text,
+  settings: Text,
+}
+
+pub CrampedEntry is fields.Fields
+
+pub fn cramped_entries(design: Design) -> List<CrampedEntry> {
+  cramped.find(design).map(spot => {
+    block = design.blocks[spot.position]
+    excesses = cramped.excesses(design.cascade, block, spot.at)
+    limits = excesses.map(it => "{it.setting.label} ({it.setting.describe(it.limit)})")
+    CrampedEntry {
+      id: "{block.id}-{spot.at}",
+      block_id: block.id,
+      block: design.name_of(block),
+      at: spot.at,
+      breakpoint: design.cascade.breakpoints[spot.at].name,
+      settings: limits.join(", "),
     }
   })
 }

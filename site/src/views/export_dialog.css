@@ -5,8 +5,9 @@
 }
 
 .part { height: var(--part-height); padding: 0; --code-max-height: calc(var(--part-height) - 44px) }
-.overrides, .dead-links { max-height: var(--part-height) }
+.overrides, .dead-links, .cramped-blocks { max-height: var(--part-height) }
 .verdict { display: flex; flex-wrap: wrap; align-items: center; gap: 2px 10px }
+.verdict + .verdict { margin-top: -8px }
 .wrapped { white-space: normal; overflow-wrap: anywhere }
 .row-link { text-align: start; text-decoration: underline; white-space: normal }
 .source { color: var(--hue) }
@@ -16,4 +17,6 @@
   .stats { grid-template-columns: repeat(3, 1fr); gap: 10px }
   .stats dt { font-size: 11px }
   .stats dd { font-size: 20px }
+  .parts { gap: 10px }
+  .parts :global([role="tab"]) { font-size: 12px }
 }

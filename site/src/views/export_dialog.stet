@@ -3,30 +3,40 @@ import extra/code_view
 import extra/data_table
 import widgets/dialog
 import widgets/tabs
-import ../export/report { Entry, LinkEntry }
+import ../export/report { CrampedEntry, Entry, LinkEntry }
 import ../export/standalone
 import ../export/styles
 import ../state/files
+import ../state/fitting
 import ../state/project
 import ../state/workspace
 
 table Part  | label: Str {
   links     | "Dead links"
+  cramped   | "Cramped"
   overrides | "Overrides"
   rules     | "Layout rules"
   whole     | "Whole file"
 }
 
+table first_part(has_dead_links: Bool, is_cramped: Bool) -> Part {
+  true  | _     => :links
+  false | true  => :cramped
+  false | false => :overrides
+}
+
 pub view ExportDialog(on.close) {
   live dead = report.link_entries(project.design)
-  var part = if @dead.is_empty() { Part.overrides } else { Part.links }
+  live cramped = report.cramped_entries(project.design)
+  live cramped_blocks = Set.of(@cramped.map(it => it.block_id)).size
+  var part = first_part(not @dead.is_empty(), not @cramped.is_empty())
   live html = standalone.html(project.design)
   live entries = report.entries(project.design)
 
   <dialog.Dialog
     class="export"
     aria-label="Export your page"
-    aria-describedby="link-verdict"
+    aria-describedby="link-verdict cramped-verdict"
     on.close={on.close()}
   >
     <hgroup>
@@ -48,8 +58,20 @@ pub view ExportDialog(on.close) {
       }
       <span class="hint">"Other sites and pages aren't visited."</span>
     </p>
+    <p class="verdict">
+      if @cramped_blocks == 0 {
+        <b id="cramped-verdict" class="status success">"No blocks are cramped."</b>
+      } else {
+        <b id="cramped-verdict" class="status warning">
+          "{@cramped_blocks.with_noun("block is", "blocks are")} cramped."
+        </b>
+      }
+      <span class="hint wide-only">"It's an estimate."</span>
+      <button class="small" on.click={fitting.fit_page()}>"Fit page"</button>
+    </p>
     <tabs.Tabs
       id="export"
+      class="parts"
       aria-label="What to look at"
       items={Part.all}
       selected={@part}
@@ -60,6 +82,7 @@ pub view ExportDialog(on.close) {
     <tabs.Panel id="export" class="part">
       match @part {
         :links => <DeadLinks entries={@dead}/>
+        :cramped => <CrampedBlocks entries={@cramped}/>
         :overrides => <Overrides entries={@entries}/>
         :rules => <code_view.Code
           text={styles.layout_rules(project.design, :media)}
@@ -102,6 +125,34 @@ view DeadLinks(entries: List<LinkEntry>) {
         </button>
       } else {
         "{@table.cell_text(entry, field)}"
+      }
+    }
+  </data_table.Table>
+}
+
+view CrampedBlocks(entries: List<CrampedEntry>) {
+  live columns = [
+    data_table.column("block", "Block", sortable: false, width: 170),
+    data_table.column("breakpoint", "Breakpoint", sortable: false, width: 200),
+    data_table.column(
+      "settings",
+      "Settings (and their limits)",
+      sortable: false,
+      cell_class: "wrapped",
+    ),
+  ]
+  live table = data_table.table(entries, entry => entry.id, @columns, is_paged: false)
+
+  <data_table.Table
+    table={@table}
+    label="Cramped blocks"
+    class="cramped-blocks"
+    empty="There's nothing to fit."
+  >
+    view cell(entry, field) {
+      match field {
+        "breakpoint" => <b class="source at-{entry.at}">{entry.breakpoint}</b>
+        else => "{@table.cell_text(entry, field)}"
       }
     }
   </data_table.Table>

@@ -1,6 +1,8 @@
 import json
 import test_tabs { BrowserTab, css, open_tab, role }
+import ../helpers { last_toast, open_page }
 import ../rules/blocks { Content, Item }
+import ../rules/kinds { Kind }
 import ../rules/sample
 
 with test_tabs
@@ -11,6 +13,7 @@ test "a repeat is listed as left out, and isn't in the file that's downloaded" {
   tab.click("Edit Phone")
   tab.click("Columns: 2")
   tab.click("Export")
+  tab.click("Overrides")
   tab.click("Download index.html")
   [file] = tab.downloads() else panic("there should be one download")
 
@@ -177,7 +180,7 @@ test "the count and Download stay in sight, however long the list is" {
   tab = with_long_menu(300)
   tab.click("Export")
   expect tab.is_visible("300 links are dead.")
-  expect is_inside(tab, css(".verdict"), css(".export"))
+  expect is_inside(tab, css("#link-verdict"), css(".export"))
   expect is_inside(tab, "Download index.html", css(".export"))
   box = tab.bounding_box(css(".export"))
   expect box.y >= 0.0 and box.y + box.height <= 720.0
@@ -264,4 +267,77 @@ test "the focus doesn't go back to the field that Export was opened from" {
   tab.click(css("[role=option]", showing: "Export the page"))
   tab.click("Mend Reviews in Footer 2")
   expect tab.is_focused(address_of(2))
+}
+
+fn cramped_rows(tab: BrowserTab) -> List<Text> {
+  tab.texts(css(".cramped-blocks tbody tr")).filter(row => not row.is_empty())
+}
+
+fn open_part(tab: BrowserTab) -> List<Text> {
+  tab.texts(css(".export [role=tab][aria-selected=true]"))
+}
+
+test "Export opens on what's cramped, if anything is and no link is dead" {
+  tab = open_tab("/")
+  tab.click("Export")
+  expect tab.is_visible("No blocks are cramped.") and open_part(tab) == ["Overrides"]
+  tab.click("Close")
+  set_on(tab, "Phone", "Numbers", "Visibility: Shown")
+  tab.click("Export")
+  expect tab.is_visible("1 block is cramped.") and open_part(tab) == ["Cramped"]
+  expect cramped_rows(tab) == ["Numbers Phone Columns (1), Heading size (33px)"]
+  tab.click("Download index.html")
+  expect tab.downloads().size == 1
+  click_all(tab, ["Close", "Select Pricing", "Delete from every width", "Export"])
+  expect tab.is_visible("1 block is cramped.") and open_part(tab) == ["Dead links"]
+}
+
+test "one block of each kind is listed in order, and is fitted while Export stays open" {
+  tab = open_page(Kind.all)
+  tab.resize(1280, 1200)
+  click_all(tab, ["Export", "Cramped"])
+  expect tab.is_visible("8 blocks are cramped.")
+  expect cramped_rows(tab) == [
+    "Navigation Phone Sides (24px), Heading size (24px)",
+    "Banner Tablet Heading size (38px)",
+    "Banner Phone Sides (24px), Columns (1), Heading size (16px)",
+    "Feature row Tablet Columns (2)",
+    "Feature row Phone Sides (24px), Columns (1), Heading size (24px)",
+    "Quotations Phone Sides (24px), Columns (1), Heading size (24px)",
+    "Numbers Tablet Columns (2)",
+    "Numbers Phone Sides (24px), Columns (1), Heading size (24px)",
+    "Pricing Tablet Columns (2)",
+    "Pricing Phone Sides (24px), Columns (1), Heading size (24px)",
+    "Call to action Phone Sides (24px), Heading size (24px)",
+    "Footer Phone Sides (24px), Heading size (24px)",
+  ]
+
+  tab.click(css(".export button", text: "Fit page"))
+  expect last_toast(tab) == "Added 22 overrides. No settings are still cramped."
+  expect tab.is_visible("No blocks are cramped.") and tab.is_visible("There's nothing to fit.")
+  expect tab.texts(css(".stats dd"))[..2] == ["22", "0"]
+  click_all(tab, ["Close", "Undo", "Export"])
+  expect tab.is_visible("8 blocks are cramped.")
+}
+
+test "Download stays in sight under a long list of cramped blocks, and clear of Fit's toasts" {
+  tab = open_page(Kind.all)
+  tab.resize(1280, 720)
+  click_all(tab, ["Export", "Cramped"])
+  box = tab.bounding_box(css(".export"))
+  expect box.y >= 0.0 and box.y + box.height <= 720.0
+  expect is_inside(tab, css("#cramped-verdict"), css(".export"))
+  expect is_inside(tab, "Download index.html", css(".export"))
+  for _ in 0..3 { tab.click(css(".export button", text: "Fit page")) }
+  toasts = tab.bounding_boxes(css(".toast"))
+  download = tab.bounding_box("Download index.html")
+  expect toasts.size == 3 and toasts.all(it => it.y + it.height <= download.y)
+}
+
+test "all of Export's tabs fit on a phone" {
+  tab = open_page(Kind.all)
+  tab.resize(390, 720)
+  click_all(tab, ["Export", "Cramped"])
+  expect not tab.overflows_horizontally(css(".export, .parts, .cramped-blocks"))
+  expect is_inside(tab, "Download index.html", css(".export"))
 }
