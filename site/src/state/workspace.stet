@@ -1,6 +1,7 @@
 // What the person is looking at, which isn't part of the design.
 import browser
 import ../rules/cascade { least_width, most_width }
+import ../rules/cramped
 import ../rules/widths
 import ./project
 
@@ -59,7 +60,7 @@ pub action go_to_link(block_id: Int, link_id: Text) {
   @panel = :content
   go_to_block(block_id)
   Window.focus("address-{link_id}")
-  @has_just_gone_to_link = true
+  @has_just_left_export = true
 
   // At the bottom, it could be under the toast that says its block was deleted.
   await next_draw()
@@ -68,19 +69,43 @@ pub action go_to_link(block_id: Int, link_id: Text) {
   }
 }
 
-var has_just_gone_to_link = false
+// Previews a block at a breakpoint's test width, with the focus in its first cramped setting there.
+pub action go_to_cramped(block_id: Int, breakpoint: Size) {
+  restart if running
+
+  block = project.design.block(block_id) else return
+  first = cramped.excesses(project.cascade, block, breakpoint).first()?.setting else return
+  @overlay = none
+  @tool = :inspector
+  @panel = :layout
+  set_width(cramped.test_width(project.cascade, breakpoint))
+  go_to_block(block_id)
+  @has_just_left_export = true
+
+  await next_draw()
+  row = document.get_element_by_id("setting-{first.name}") else return
+  if row.query_selector(".amount, [aria-pressed=true]")?.as<HTMLElement>() is some(control) {
+    control.focus()
+  }
+
+  row.scroll_into_view(block: :center)
+}
+
+var has_just_left_export = false
 
 // A double click's second press lands behind the dialog that its first closed, and would take the
-// focus from the field.
-task keep_focus_on_link {
+// focus from the field, or open the Content panel over it.
+task keep_focus_on_field {
   document.on_mousedown(
-    press => if @has_just_gone_to_link and press.detail > 1 {
+    press => if @has_just_left_export and press.detail > 1 {
       press.prevent_default()
     } else {
-      @has_just_gone_to_link = false
+      @has_just_left_export = false
     },
     capture: true,
   )
+
+  document.on_dblclick(press => if @has_just_left_export { press.stop_propagation() }, capture: true)
 }
 
 pub fn set_width(wanted: Int) { @width = wanted.clamp(least_width, most_width) }

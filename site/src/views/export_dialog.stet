@@ -151,6 +151,13 @@ view CrampedBlocks(entries: List<CrampedEntry>) {
   >
     view cell(entry, field) {
       match field {
+        "block" => <button
+          class="link row-link"
+          aria-label="Mend {entry.block} on {entry.breakpoint}"
+          on.click={workspace.go_to_cramped(entry.block_id, entry.at)}
+        >
+          {entry.block}
+        </button>
         "breakpoint" => <b class="source at-{entry.at}">{entry.breakpoint}</b>
         else => "{@table.cell_text(entry, field)}"
       }

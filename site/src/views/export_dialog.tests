@@ -1,5 +1,5 @@
 import json
-import test_tabs { BrowserTab, css, open_tab, role }
+import test_tabs { BrowserTab, css, open_tab, role, wait }
 import ../helpers { last_toast, open_page }
 import ../rules/blocks { Content, Item }
 import ../rules/kinds { Kind }
@@ -340,4 +340,57 @@ test "all of Export's tabs fit on a phone" {
   click_all(tab, ["Export", "Cramped"])
   expect not tab.overflows_horizontally(css(".export, .parts, .cramped-blocks"))
   expect is_inside(tab, "Download index.html", css(".export"))
+}
+
+test "choosing a cramped entry leads to its first setting, by one click or two, or by a key" {
+  tab = open_tab("/")
+  tab.resize(1280, 720)
+  set_on(tab, "Phone", "Numbers", "Visibility: Shown")
+  click_all(tab, ["Edit Desktop", "Select Banner", "Content", "Export"])
+  saved = tab.stored(:local, "design")
+  row = css(".cramped-blocks tr:has([aria-label='Mend Numbers on Phone'])")
+  match each("click", "double click", "enter") {
+    "click" => tab.click(row)
+    "double click" => tab.double_click(row)
+    else => tab.press_in("Mend Numbers on Phone", "enter")
+  }
+
+  expect tab.count(css(".export")) == 0 and tab.texts(css(".inspector h2")) == ["Numbers"]
+  expect tab.value("Preview width") == "320" and tab.is_focused("Columns: 2")
+  expect tab.stored(:local, "design") == saved
+}
+
+test "the chosen setting, its warning and its block are in sight, even where the inspector wasn't" {
+  set_time_limit(2m)
+  tab = open_page([:banner, :features, :quotes, :footer])
+  tab.resize(each(1280, 390), 720)
+  if tab.is_visible("Whole page") { tab.click("Whole page") }
+  for (entry, width, setting, control) in [
+    ("Quotations on Phone", "320", "gutter", "Sides in pixels"),
+    ("Banner on Tablet", "640", "heading_size", "Heading size in pixels"),
+    ("Feature row on Tablet", "640", "columns", "Columns: 3"),
+    ("Feature row on Phone", "320", "gutter", "Sides in pixels"),
+  ] {
+    click_all(tab, ["Export", "Cramped", "Mend {entry}"])
+    wait(1s)
+    expect tab.value("Preview width") == width and tab.is_focused(control)
+    expect is_inside(tab, css("#setting-{setting}"), css(".inspector"))
+    [heading, field, block, frame] = [
+      css(".scope"),
+      control,
+      css(".slot.selected"),
+      css(".scroller"),
+    ].map(it => tab.bounding_box(it)) else panic("there are four")
+    expect heading.y + heading.height <= field.y
+    expect block.y < frame.y + frame.height and frame.y < block.y + block.height
+  }
+}
+
+test "the focus goes to the cramped setting, and not back to the field that Export was opened from" {
+  tab = open_page([:features])
+  tab.type("Gap in pixels", "30")
+  tab.press("ctrl+k")
+  tab.click(css("[role=option]", showing: "Export the page"))
+  tab.click("Mend Feature row on Phone")
+  expect tab.is_focused("Sides in pixels")
 }

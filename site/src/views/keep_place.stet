@@ -15,6 +15,9 @@ pub helper keeper() {
     document.on_pointerdown(_ => @place = place_in(scroller), capture: true)
     document.on_keydown(_ => @place = place_in(scroller), capture: true)
 
+    // Choosing a cramped block in Export scrolls to it after that press, and then moves the focus.
+    document.on_focusin(_ => @place = place_in(scroller))
+
     ResizeObserver(_ => {
       if scroller.offset_width != @width { go_back(scroller, @place) }
       @width = scroller.offset_width
