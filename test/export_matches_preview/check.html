@@ -4,6 +4,7 @@
 <script type="module">
 import { effects } from "/effects.js";
 import { blocks, breakpoints, edits, rounds } from "/rounds.js";
+import { splitWords } from "/split_words.js";
 
 const [editor, exported] = document.querySelectorAll("iframe");
 
@@ -20,6 +21,9 @@ async function until(condition) {
 const control = selector => until(() => editor.contentDocument.querySelector(selector));
 
 const labeled = label => control(`[aria-label='${label}']`);
+
+const worded = text => until(() =>
+  [...editor.contentDocument.querySelectorAll("button, [role=menuitem]")].find(it => it.innerText === text));
 
 function enter(field, value) {
   field.value = value;
@@ -118,10 +122,30 @@ async function checkRound(round) {
   }
 }
 
+async function checkFit() {
+  (await labeled("More")).click();
+  for (const text of ["Start a blank page", "Replace"]) (await worded(text)).click();
+  await control(".blank");
+  for (const block of blocks) (await labeled(`Add ${block.name}`)).click();
+  await until(() => editor.contentDocument.querySelectorAll(".block").length === blocks.length);
+  await loadExport();
+  exported.width = 390;
+  if (splitWords(exported.contentDocument.body).length === 0) throw "no word is split before Fit";
+
+  (await worded("Fit page")).click();
+  await loadExport();
+  for (const width of [320, 390, 640]) {
+    exported.width = width;
+    const split = splitWords(exported.contentDocument.body);
+    if (split.length > 0) throw `after Fit, these are split at ${width}px: ${split}`;
+  }
+}
+
 async function check() {
   await control(".banner");
   await checkSample();
   for (const round of rounds) await checkRound(round);
+  await checkFit();
   return "ok";
 }
 
