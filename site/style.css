@@ -34,4 +34,4 @@
 .choices button { flex: 1; min-height: 26px; padding: 0 4px; font-size: 12.5px }
 
 /* Fit page can raise toasts from inside Export, and in their usual corner they'd cover Download. */
-body:has(.export) .toasts { --toasts-inset: 1rem 1rem auto auto }
+.toasts.at-top { --toasts-inset: 1rem 1rem auto auto }

@@ -31,7 +31,7 @@ view Page() {
       none => {}
     }
     <dialog.ConfirmDialog/>
-    <toasts.ToastList/>
+    <toasts.ToastList class.at-top={workspace.overlay == :exporting}/>
     <tooltips.Tooltips/>
   </div>
 }
