@@ -22,7 +22,13 @@ pub fn test_width(cascade: Cascade, at: Size) -> Size {
 }
 
 fn longest_word(text: Str) -> Int {
-  unicode.split_where(text, c => c.is_space()).map(word => seen_size(word)).max() else 0
+  var longest = 0
+  for word in unicode.split_where(text, c => c.is_space()) {
+    // Counting letters is slow, and a word never has more of them than it has bytes.
+    if word.size > longest { longest = max(longest, seen_size(word)) }
+  }
+
+  longest
 }
 
 fn seen_size(word: Str) -> Int {
