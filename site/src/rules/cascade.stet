@@ -297,7 +297,7 @@ pub spec fn Cascade.keeps_breakpoints(self, before: Cascade) -> Bool {
 }
 
 // Whether the breakpoints and their overrides are as they were, apart from this one override.
-spec fn Cascade.keeps_all_but(self, before: Cascade, slot: Slot, at: Size) -> Bool {
+pub spec fn Cascade.keeps_all_but(self, before: Cascade, slot: Slot, at: Size) -> Bool {
   @keeps_breakpoints(before) and every place in 0..@count() {
     every other: Slot {
       (other == slot and place == at) or @override(other, place) == before.override(other, place)

@@ -52,7 +52,7 @@ fn letters(block: Block) -> Int {
 
 // Whether a setting would be cramped at this value. It says what has to fit in what, where `limit`
 // solves for the largest value.
-spec fn is_too_much(
+pub spec fn is_too_much(
   cascade: Cascade,
   block: Block,
   setting: Setting,
@@ -72,7 +72,9 @@ spec fn is_too_much(
       and value > 1
       and value * 10 * cascade.value(block.slot(:text_size), at) + (value - 1) * gap > room
     :heading_size => value > 16
-      and 6 * letters(block) * value > 10 * if is_split { (room - gap) / 2 } else { room }
+      and if letters(block) returns count {
+        6 * count * value > 10 * if is_split { (room - gap) / 2 } else { room }
+      }
     else => false
   }
 }
@@ -81,8 +83,19 @@ pub spec fn is_cramped(cascade: Cascade, block: Block, setting: Setting, at: Siz
   is_too_much(cascade, block, setting, at, cascade.value(block.slot(setting), at))
 }
 
+pub spec fn is_limit(
+  cascade: Cascade,
+  block: Block,
+  setting: Setting,
+  at: Size,
+  most: Int,
+) -> Bool {
+  not is_too_much(cascade, block, setting, at, most)
+    and is_too_much(cascade, block, setting, at, most + 1)
+}
+
 // The most that a setting can be at a breakpoint, or none if it's never cramped there.
-pub fn limit(cascade: Cascade, block: Block, setting: Setting, at: Size) -> Int? {
+fn limit(cascade: Cascade, block: Block, setting: Setting, at: Size) -> Int? {
   require at < cascade.count()
   claim every value: Int {
     is_too_much(cascade, block, setting, at, value) == (result is some(most) and value > most)
@@ -117,17 +130,42 @@ pub fn limit(cascade: Cascade, block: Block, setting: Setting, at: Size) -> Int?
   }
 }
 
+// When a setting is judged, counting from 1, or 0 if it never is.
+pub spec fn turn(setting: Setting) -> Int {
+  match setting {
+    :gutter => 1
+    :columns => 2
+    :heading_size => 3
+    else => 0
+  }
+}
+
+// Changing a setting can't move its own limit, or that of one which is judged earlier.
+pub proof fn limit_stays(
+  before: Cascade,
+  after: Cascade,
+  block: Block,
+  setting: Setting,
+  at: Size,
+) {
+  require at < before.count() and after.keeps_breakpoints(before)
+  require every other: Setting {
+    turn(other) >= turn(setting)
+      or after.value(block.slot(other), at) == before.value(block.slot(other), at)
+  }
+
+  claim every value: Int {
+    is_too_much(after, block, setting, at, value) == is_too_much(before, block, setting, at, value)
+  }
+
+  prove test_width(after, at) == test_width(before, at)
+}
+
 // A setting's limit if it's over that, and otherwise none.
 pub fn exceeded_limit(cascade: Cascade, block: Block, setting: Setting, at: Size) -> Int? {
   require at < cascade.count()
-  claim result
-    == if is_cramped(cascade, block, setting, at) {
-      limit(cascade, block, setting, at)
-    } else {
-      none
-    }
-
   claim (result is not none) == is_cramped(cascade, block, setting, at)
+  claim if result is some(most) { is_limit(cascade, block, setting, at, most) }
 
   // A limit that she's offered can always be entered.
   claim if result is some(most) { block.slot(setting).allows(most) }
@@ -145,7 +183,7 @@ pub fn excesses(cascade: Cascade, block: Block, at: Size) -> List<Excess> {
     == [Setting.gutter, Setting.columns, Setting.heading_size].filter(
       it => is_cramped(cascade, block, it, at)
     )
-  claim every excess in result { limit(cascade, block, excess.setting, at) == excess.limit }
+  claim every excess in result { is_limit(cascade, block, excess.setting, at, excess.limit) }
   claim result.is_empty() == not is_block_cramped(cascade, block, at)
 
   var found = List<Excess>()

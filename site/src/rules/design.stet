@@ -53,7 +53,7 @@ pub proof fn anchors_differ(design: Design, first: Size, second: Size) {
 }
 
 // Whether the page's title, colors and lettering are as they were.
-spec fn Design.keeps_style(self, before: Design) -> Bool {
+pub spec fn Design.keeps_style(self, before: Design) -> Bool {
   @title == before.title and @theme == before.theme and @typeface == before.typeface
 }
 
