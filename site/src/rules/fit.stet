@@ -115,11 +115,13 @@ proof fn fitted_is_not_cramped(before: Cascade, after: Cascade, block: Block) {
 }
 
 // Whether the breakpoints, every override that there was, and all of the widest are as they were.
+// The harm to avoid is that something grows to its limit, so no value is larger than it was.
 spec fn only_adds(before: Cascade, after: Cascade) -> Bool {
   after.keeps_breakpoints(before) and every at in 0..before.count() {
     every slot: Slot {
-      after.override(slot, at) == before.override(slot, at)
-        or at > 0 and before.override(slot, at) is none
+      is_kept = after.override(slot, at) == before.override(slot, at)
+      (is_kept or at > 0 and before.override(slot, at) is none)
+        and after.value(slot, at) <= before.value(slot, at)
     }
   }
 }
