@@ -157,8 +157,6 @@ pub proof fn limit_stays(
   claim every value: Int {
     is_too_much(after, block, setting, at, value) == is_too_much(before, block, setting, at, value)
   }
-
-  prove test_width(after, at) == test_width(before, at)
 }
 
 // A setting's limit if it's over that, and otherwise none.

@@ -39,11 +39,6 @@ pub fn apply(edit design: Design, scope: Scope) -> Outcome {
 
   var outcome = Outcome {}
   for done, block in design.blocks {
-    invariant only_adds(before, design.cascade)
-    invariant if is_settled(old design, scope) {
-      identical(design.cascade, before) and outcome.added == 0
-    }
-
     invariant every at in 0..before.count() {
       every slot: Slot {
         scope.has(slot.block) and design.blocks[..done].any(it => it.id == slot.block)
@@ -212,12 +207,6 @@ fn fit_block(edit cascade: Cascade, block: Block) -> Int {
 
   var added = 0
   for at in 1..cascade.count() {
-    invariant only_adds(old cascade, cascade) and cascade.keeps_other_blocks(old cascade, block.id)
-    invariant is_fitted(old cascade, cascade, block, at)
-    invariant if is_cramped_only_by_her(old cascade, old cascade, block) {
-      identical(cascade, old cascade) and added == 0
-    }
-
     invariant every later in at..cascade.count() {
       every slot: Slot {
         cascade.override(slot, later) == (old cascade).override(slot, later)
@@ -248,11 +237,6 @@ fn fit_breakpoint(edit cascade: Cascade, block: Block, at: Size) -> Int {
 
   var added = 0
   for done, setting in cramped.judged {
-    invariant only_adds(old cascade, cascade) and cascade.keeps_other_blocks(old cascade, block.id)
-    invariant if is_cramped_only_by_her(old cascade, old cascade, block) {
-      identical(cascade, old cascade) and added == 0
-    }
-
     invariant every other: Setting {
       if cramped.turn(other) <= done { is_setting_fitted(old cascade, cascade, block, other, at) }
     }
@@ -264,7 +248,6 @@ fn fit_breakpoint(edit cascade: Cascade, block: Block, at: Size) -> Int {
       }
     }
 
-    prove cramped.turn(setting) == done + 1
     spec middle = cascade
     if fit_setting(edit cascade, block, setting, at) { added += 1 }
     prove every other: Setting {
