@@ -54,7 +54,7 @@ Where a banner's picture is hidden, its Columns is never cramped, and its space 
 
 - In the inspector, a cramped setting gives the test width and its limit. The first in that order has a button that sets the limit.
 - The outline names the breakpoints where each block is cramped.
-- Export says how many blocks are cramped, and lists each block and breakpoint, in the page's order and then widest first. It opens on that list if there are entries and no dead links. Choosing one selects the block, previews the test width and focuses its first cramped setting. Warnings never stop a download.
+- Export says how many blocks are cramped, and lists each block and breakpoint, in the page's order and then widest first. It opens on that list if there are entries and no dead links. Choosing one selects the block, previews the test width and focuses its first cramped setting. Warnings never stop a download, and while Export is open, toasts go at the top, clear of Download.
 
 **Fit block** is in the inspector, and **Fit page** is beside the outline and in Export. Both are commands too. Fit goes from the second widest breakpoint to the narrowest, and judges the three settings in order, each after the changes so far. A cramped one gets an ordinary override at its limit, unless it already has one there. Fit says how many it added, and how many are still cramped, counting a setting once for each breakpoint. It's one step to undo, or none if it added nothing. Nothing is fitted unasked.
 
@@ -102,6 +102,14 @@ Dead links:
 - The list is in the page's order, with a menu's links before its button.
 - Each link is given the first reason that applies. The fourth has the block that the link names, and just the breakpoints where the link shows and that block is hidden, widest first.
 
+Cramped blocks, given the length of each heading's longest word:
+
+- The test width and the three limits are as they're given above, and a limit that's offered is within its setting's range.
+- The list has each block and breakpoint where something is cramped, once, and no other. It's in the page's order and then widest first, and each has just its cramped settings, in order.
+- Fit only adds overrides, to the blocks asked for. It never changes an existing one or the widest breakpoint, and never makes a value larger.
+- It adds one just where a setting with none would inherit more than its limit, and sets it to that limit.
+- After Fit, those blocks' settings are cramped only at the widest breakpoint or where they were already overridden, and fitting again changes nothing.
+
 The proofs stop at those values. They say nothing of the text that's exported, of what a browser draws, or of what the controls pass to the rules.
 
 These are **checked at run time**:
@@ -119,6 +127,9 @@ These are **only tested**:
 - That a link leads to the site or the mailbox that was typed, and that a good link is accepted at all.
 - That the links which are checked are those in the file. A test compares the list with what visitors would find in the HTML and CSS of random pages. The proofs also take on trust how an address is trimmed, and which are refused.
 - The wording of a dead link's entry, that choosing it reaches its field and changes nothing, and that Download stays in sight.
+- Finding a heading's longest word, and the two counts that Fit gives. A test compares the warnings and Fit with a plain model, on random pages.
+- That the inspector, the outline and Export show what's cramped, that choosing an entry reaches its setting, and that Fit is one step to undo.
+- That the estimate is good enough for the words that new blocks start with. A script fits one block of each kind, and finds no word of the export split in Chromium at 320, 390 or 640px.
 - That a saved design reads back the same, that names are tidied, which ones look alike, and which names an old design is given.
 - Dragging, Undo, files, pictures, full storage, working in two tabs, and keeping what's half typed.
 
@@ -151,7 +162,7 @@ The owner has decided all of these.
 
 | Where | What |
 |-|-|
-| site/src/rules | The design and its claims, with no vars or views. Start at cascade.stet, and then differences.stet and dead_links.stet |
+| site/src/rules | The design and its claims, with no vars or views. Start at cascade.stet, and then differences.stet, dead_links.stet, cramped.stet and fit.stet |
 | site/src/export | Turns a design into elements, CSS and HTML. The preview uses the same elements and CSS, with container queries in place of media queries |
 | site/exported.css | The styles that every exported page shares |
 | site/src/state | What the editor holds, and the changes that can be made to it |

@@ -49,7 +49,10 @@ pub fn read_back(rules: Str, width: Int) -> Map<(Text, Text), Text> {
 // A blank page, after a block of each of these kinds has been added.
 pub fn new_page(added: [Kind]) -> Design {
   var page = Design()
-  for kind in added { _ = page.insert(page.blocks.size, kind, templates.content_for(kind)) }
+  for kind in added {
+    _ = page.insert(page.blocks.size, kind, templates.content_for(kind))
+  }
+
   page
 }
 
@@ -57,7 +60,8 @@ pub fn new_page(added: [Kind]) -> Design {
 pub fn warnings(page: Design) -> List<Text> {
   cramped.find(page).map(spot => {
     block = page.blocks[spot.position]
-    limits = cramped.excesses(page.cascade, block, spot.at).map(it => "{it.setting.label} {it.limit}")
+    limits =
+      cramped.excesses(page.cascade, block, spot.at).map(it => "{it.setting.label} {it.limit}")
     "{page.name_of(block)} on {page.cascade.breakpoints[spot.at].name}: {limits.join(", ")}"
   })
 }

@@ -8,7 +8,11 @@ import ./settings { Setting }
 
 pub type Scope = page | block(id: Int)
 
-fn Scope.has(self, id: Int) -> Bool { self == :page or self == :block(id) }
+fn Scope.has(self, id: Int) -> Bool {
+  claim result == if self is :block(asked) { asked == id }
+
+  self == :page or self == :block(id)
+}
 
 // A setting counts once for each breakpoint.
 pub data Outcome { added: Int = 0, still_cramped: Int = 0 }

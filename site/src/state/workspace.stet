@@ -105,7 +105,10 @@ task keep_focus_on_field {
     capture: true,
   )
 
-  document.on_dblclick(press => if @has_just_left_export { press.stop_propagation() }, capture: true)
+  document.on_dblclick(
+    press => if @has_just_left_export { press.stop_propagation() },
+    capture: true,
+  )
 }
 
 pub fn set_width(wanted: Int) { @width = wanted.clamp(least_width, most_width) }
