@@ -11,19 +11,27 @@ It's written in Stet, whose pages are experimental. It has only been tried in Ch
 
 ## Open questions
 
-The ticket on cramped blocks leaves these open. Each is built as it's given here.
+The ticket on using one setting on all the blocks leaves this open. It's built as it's given here.
 
-- Does a no-break space end a word? It does, since it's white space, though a browser won't break a line there.
-- Does a character that can't be seen, such as a soft hyphen or a zero-width space, count as a letter? It doesn't, and nor does it end a word.
+- What does a banner get when 3 or 4 Columns is used on all blocks? It can only have one or two, so it's left as it is, and the message says so. Giving it two instead would replace her choice with a value that she didn't ask for.
 
 ## Using it
 
 1. **Drop in blocks.** Drag one from the left into the preview, or click it to add it after the selected block. Double-click a block to change its words or its picture.
 2. **Drag the preview's edge,** or pick Desktop, Tablet or Phone. You're always editing the breakpoint that the preview's width belongs to. The button beside those changes the breakpoints, and Compare shows them all at once.
-3. **Adjust the layout.** Each setting says "Set here" or, say, "From Tablet". The bar under it has its value at every breakpoint, in the color of the one that it came from. The round arrow clears an override.
+3. **Adjust the layout.** Each setting says "Set here" or, say, "From Tablet". The bar under it has its value at every breakpoint, in the color of the one that it came from. The round arrow clears an override, and the button at the end of that line uses the value on all blocks.
 4. **Export** gives you one HTML file, which has no scripts and loads nothing. It also lists any dead links and cramped blocks.
 
 Ctrl+K or ⌘K lists the commands and their keys. The ⋯ menu saves the design to a file, or starts a blank page.
+
+## Use on all blocks
+
+Each setting in the inspector has this button. It takes the selected block's value at the breakpoint on show, inherited or not, and a number that's just been typed counts. Each other block that has the setting, hidden or not, gets that value as an ordinary override there, in place of any that it had. These are left as they are:
+
+- The selected block, and any other that already has the value there, inherited or not.
+- A banner, if the value is more Columns than it can have.
+
+It says how many blocks it changed, and names the setting and the breakpoint. It's one step to undo, or none if it changed nothing, and a typed number is a step of its own before that. The selection and the preview's width stay. It happens once, and ties nothing together.
 
 ## Dead links
 
@@ -148,6 +156,7 @@ The owner has decided all of these.
 - An override that repeats its inherited value stays in the design, and is exported once the wider value changes.
 - An edge that's moved past the preview's width pushes that along, so you go on editing the same breakpoint.
 - Removing a breakpoint discards its overrides, so narrower ones stop inheriting them.
+- A no-break space ends a heading's word, though a browser won't break a line there. A character that can't be seen, such as a soft hyphen, isn't a letter and doesn't end a word.
 - A page has up to six breakpoints, and can be previewed from 240 to 2560 pixels.
 - A breakpoint's name has 1 to 20 characters. A run of spaces in one becomes a single space, as a browser would draw it. A typed name is refused if it differs from another only in unseen characters, or in how an accent is encoded, though a saved design that has such a pair still opens.
 - A link with no scheme has to start with `#`, `/`, or a site or a mailbox that has a dot in it. So `pricing.html` is taken for a site, and another page of yours is `/pricing.html`.
