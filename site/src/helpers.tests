@@ -1,8 +1,11 @@
 import json
 import test_tabs { BrowserTab, css, open_tab }
+import ./rules/blocks { Content }
 import ./rules/cramped
 import ./rules/design { Design }
 import ./rules/kinds { Kind }
+import ./rules/names
+import ./rules/settings { Setting }
 import ./rules/templates
 
 // How many of the matching elements the browser has put on their first row.
@@ -54,6 +57,45 @@ pub fn new_page(added: [Kind]) -> Design {
   }
 
   page
+}
+
+pub data Change { setting: Setting, at: u8, value: u8 }
+pub data Sketch { kind: Kind, word_sizes: (u8, u8), changes: List<Change> }
+
+// A block may get overrides for settings that it hasn't got, as in a design from a file.
+pub fn page_of(edges: [u16], sketches: [Sketch]) -> Design {
+  var design = Design()
+  for _ in 0..edges.size % 3 { design.cascade.remove(1) }
+  for drawn in edges {
+    edge = 240 + Int(drawn) % 2320
+    _ = design.cascade.add(names.after_edge(edge), edge) catch _ { continue }
+  }
+
+  for sketch in sketches {
+    (first, second) = sketch.word_sizes
+    heading = "{"a".repeat(first % 24)} {"b".repeat(second % 24)}"
+    _ = design.insert(0, sketch.kind, Content { heading })
+    for change in sketch.changes {
+      slot = design.blocks[0].slot(change.setting)
+      value = slot.setting.least + Int(change.value) % (slot.most() - slot.setting.least + 1)
+      design.cascade.set(slot, Int(change.at) % design.cascade.count(), value)
+    }
+  }
+
+  design
+}
+
+// The overrides that `after` has and `before` hasn't.
+pub fn added_to(before: Design, after: Design) -> List<Text> {
+  var found = List<Text>()
+  for at, breakpoint in after.cascade.breakpoints {
+    for slot, value in breakpoint.overrides {
+      if before.cascade.override(slot, at) == value { continue }
+      found.push("{breakpoint.name}: {slot.kind.label} {slot.setting.label} {value}")
+    }
+  }
+
+  found
 }
 
 // All that's cramped, with its limits.

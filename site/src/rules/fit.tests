@@ -1,22 +1,8 @@
-import ../helpers { new_page, warnings }
+import ../helpers { Sketch, added_to, new_page, page_of, warnings }
 import ./blocks { Content }
 import ./kinds { Kind }
-import ./names
 import ./sample
 import ./settings { Setting }
-
-// The overrides that `after` has and `before` hasn't.
-fn added_to(before: Design, after: Design) -> List<Text> {
-  var found = List<Text>()
-  for at, breakpoint in after.cascade.breakpoints {
-    for slot, value in breakpoint.overrides {
-      if before.cascade.override(slot, at) == value { continue }
-      found.push("{breakpoint.name}: {slot.kind.label} {slot.setting.label} {value}")
-    }
-  }
-
-  found
-}
 
 fn expect_fit(edit design: Design, scope: Scope, added: List<Text>, still_cramped: Int) {
   before = copy design
@@ -185,32 +171,6 @@ fn model_fit(edit design: Design, asked: [Block]) -> Outcome {
   }
 
   outcome
-}
-
-data Change { setting: Setting, at: u8, value: u8 }
-data Sketch { kind: Kind, word_sizes: (u8, u8), changes: List<Change> }
-
-// A block may get overrides for settings that it hasn't got, as in a design from a file.
-fn page_of(edges: [u16], sketches: [Sketch]) -> Design {
-  var design = Design()
-  for _ in 0..edges.size % 3 { design.cascade.remove(1) }
-  for drawn in edges {
-    edge = 240 + Int(drawn) % 2320
-    _ = design.cascade.add(names.after_edge(edge), edge) catch _ { continue }
-  }
-
-  for sketch in sketches {
-    (first, second) = sketch.word_sizes
-    heading = "{"a".repeat(first % 24)} {"b".repeat(second % 24)}"
-    _ = design.insert(0, sketch.kind, Content { heading })
-    for change in sketch.changes {
-      slot = design.blocks[0].slot(change.setting)
-      value = slot.setting.least + Int(change.value) % (slot.most() - slot.setting.least + 1)
-      design.cascade.set(slot, Int(change.at) % design.cascade.count(), value)
-    }
-  }
-
-  design
 }
 
 test "the warnings and Fit agree with a plain model" (
