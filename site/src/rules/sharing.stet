@@ -27,7 +27,7 @@ pub fn apply(edit design: Design, chosen: Slot, at: Size) -> Outcome {
 
 pub fn Outcome.describe(self, setting: Setting, breakpoint: Str) -> Text {
   done: Text = if @changed == 0 { "no blocks" } else { @changed.with_noun("block", "blocks") }
-  said = "Changed {setting.label} on {breakpoint} in {done}."
+  said = "{setting.label} on {breakpoint}: changed {done}."
   if @unable == 0 { return said }
   "{said} Skipped {@unable.with_noun("banner", "banners")}, as a banner has at most 2 columns."
 }

@@ -30,10 +30,10 @@ test "a banner is left as it is when it can't have that many columns" {
   expect apply(edit design, chosen, 1) == Outcome { changed: 0, unable: 2 }
 }
 
-expect Outcome {}.describe(:gap, "Phone") == "Changed Gap on Phone in no blocks."
+expect Outcome {}.describe(:gap, "Phone") == "Gap on Phone: changed no blocks."
 
 expect Outcome { changed: 1, unable: 2 }.describe(:columns, "Tablet")
-  == "Changed Columns on Tablet in 1 block. Skipped 2 banners, as a banner has at most 2 columns."
+  == "Columns on Tablet: changed 1 block. Skipped 2 banners, as a banner has at most 2 columns."
 
 // A plain model, from the ticket's words. It works out each value for itself, from the widest down.
 fn model_value(design: Design, block: Block, setting: Setting, at: Size) -> Int {

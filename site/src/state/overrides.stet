@@ -1,7 +1,9 @@
 // Changes to a block's layout, at the breakpoint that's being previewed.
+import widgets/toasts
 import ../rules/blocks { Block }
 import ../rules/kinds { Slot }
 import ../rules/settings
+import ../rules/sharing
 import ./project
 import ./workspace
 
@@ -20,6 +22,11 @@ pub fn clear(slots: [Slot]) {
   project.change(it => {
     for slot in slots { it.cascade.clear(slot, workspace.at) }
   })
+}
+
+pub fn use_on_all_blocks(slot: Slot) {
+  outcome = project.change(it => sharing.apply(edit it, slot, workspace.at))
+  toasts.show(outcome.describe(slot.setting, workspace.breakpoint_name))
 }
 
 pub fn count(block: Block, at: Size) -> Int {

@@ -27,6 +27,7 @@ pub view SettingRow(slot: Slot, excesses: List<Excess>) {
         {@origin.describe(project.cascade)}
       </span>
       if @origin is :own | :repeated(_) { <ClearButton slot={slot}/> }
+      <UseOnAllButton slot={slot}/>
     </div>
     if slot.setting.measure == :pixels {
       <Slider slot={slot} current={@current} key={workspace.at}/>
@@ -73,6 +74,17 @@ view ClearButton(slot: Slot) {
     on.click={overrides.clear([slot])}
   >
     <Icon name={icons.rotate_ccw}/>
+  </button>
+}
+
+view UseOnAllButton(slot: Slot) {
+  <button
+    class="ghost icon small use-on-all"
+    aria-label="Use on all blocks: {slot.setting.label}"
+    data-tip="Use on all blocks"
+    on.click={overrides.use_on_all_blocks(slot)}
+  >
+    <Icon name={icons.paint_roller}/>
   </button>
 }
 

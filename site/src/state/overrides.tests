@@ -1,0 +1,133 @@
+import test_tabs { BrowserTab, css, open_tab }
+import ../helpers { cramped_settings, enter, last_toast, open_page, origin_of, stream_of }
+import ../rules/kinds { Kind }
+
+with test_tabs
+
+// Returns what it says.
+fn use_on_all(tab: BrowserTab, setting: Str) -> Text {
+  tab.click("Use on all blocks: {setting}")
+  last_toast(tab)
+}
+
+// Selects a block, and reads a setting's value at each breakpoint and its origin at this one.
+fn look_at(tab: BrowserTab, block: Str, setting: Str) -> Text {
+  tab.click("Select {block}")
+  "{stream_of(tab, setting).join(" ")}, {origin_of(tab, setting)}"
+}
+
+fn written_and_left_out(tab: BrowserTab) -> List<Text> {
+  tab.click("Export")
+  counts = tab.texts(css(".stats dd"))[..2].list()
+  tab.click("Close")
+  counts
+}
+
+test "Top and bottom goes to all eight blocks on Phone alone, in one step" {
+  tab = open_page(Kind.all)
+  tab.click("Select Banner")
+  enter(tab, "Preview width", "333")
+  enter(tab, "Top and bottom in pixels", "48")
+  expect use_on_all(tab, "Top and bottom") == "Top and bottom on Phone: changed 7 blocks."
+  expect tab.value("Preview width") == "333" and tab.texts(css(".inspector h2")) == ["Banner"]
+  expect Kind.all.map(it => look_at(tab, it.label, "padding"))
+    == [20, 88, 88, 88, 56, 88, 88, 56].map(it => "{it}px {it}px 48px, Set here")
+  expect written_and_left_out(tab) == ["8", "0"]
+  tab.click("Undo")
+  expect look_at(tab, "Banner", "padding") == "88px 88px 48px, Set here"
+  expect written_and_left_out(tab) == ["1", "0"]
+}
+
+test "a value that's used on Tablet flows to Phone, unless that overrides it" {
+  tab = open_page([:banner, :features, :quotes])
+  for button in ["Select Quotations", "Edit Phone"] { tab.click(button) }
+  enter(tab, "Sides in pixels", "16")
+  for button in ["Select Feature row", "Edit Tablet"] { tab.click(button) }
+  enter(tab, "Sides in pixels", "32")
+  expect use_on_all(tab, "Sides") == "Sides on Tablet: changed 2 blocks."
+  tab.click("Edit Phone")
+  expect look_at(tab, "Banner", "gutter") == "56px 32px 32px, From Tablet"
+  expect look_at(tab, "Quotations", "gutter") == "56px 32px 16px, Set here"
+}
+
+test "an inherited value goes only to blocks that differ, and a second press is no step" {
+  tab = open_page([:navigation, :features, :quotes, :invitation])
+  for button in ["Select Feature row", "Edit Phone"] { tab.click(button) }
+  expect use_on_all(tab, "Text size") == "Text size on Phone: changed 1 block."
+  expect use_on_all(tab, "Text size") == "Text size on Phone: changed no blocks."
+  for block in ["Navigation", "Feature row", "Quotations"] {
+    expect look_at(tab, block, "text_size") == "17px 17px 17px, From Desktop"
+  }
+
+  expect look_at(tab, "Call to action", "text_size") == "20px 20px 17px, Set here"
+  tab.click("Undo")
+  expect stream_of(tab, "text_size") == ["20px", "20px", "20px"] and tab.is_disabled("Undo")
+}
+
+test "Columns goes to a hidden block too, but not to those that have none" {
+  tab = open_page([:navigation, :banner, :features, :pricing, :footer])
+  for button in ["Edit Phone", "Select Pricing", "Visibility: Hidden", "Select Banner"] {
+    tab.click(button)
+  }
+
+  expect tab.count(css("#setting-columns .cramped")) == 1
+  for button in ["Select Feature row", "Columns: 1"] { tab.click(button) }
+  expect use_on_all(tab, "Columns") == "Columns on Phone: changed 2 blocks."
+  expect look_at(tab, "Pricing", "columns") == "3 3 1, Set here"
+  expect stream_of(tab, "visibility") == ["Shown", "Shown", "Hidden"]
+  expect look_at(tab, "Banner", "columns") == "2 2 1, Set here"
+  expect tab.count(css("#setting-columns .cramped")) == 0
+  expect written_and_left_out(tab) == ["4", "0"]
+}
+
+test "an override is replaced, even by one that repeats what it inherits" {
+  tab = open_page([:quotes, :features])
+  tab.click("Edit Phone")
+  enter(tab, "Gap in pixels", "12")
+  tab.click("Select Feature row")
+  expect use_on_all(tab, "Gap") == "Gap on Phone: changed 1 block."
+  expect look_at(tab, "Quotations", "gap") == "28px 28px 28px, Repeats Desktop"
+  expect written_and_left_out(tab) == ["0", "1"]
+}
+
+test "a number counts without Enter, and later edits and new blocks aren't tied to it" {
+  tab = open_page([:features, :pricing])
+  tab.type("Heading size in pixels", "36")
+  expect use_on_all(tab, "Heading size") == "Heading size on Desktop: changed 1 block."
+  for block in ["Pricing", "Feature row"] {
+    expect look_at(tab, block, "heading_size") == "36px 36px 36px, Set here"
+  }
+
+  enter(tab, "Heading size in pixels", "30")
+  tab.click("Add Quotations")
+  expect look_at(tab, "Pricing", "heading_size") == "36px 36px 36px, Set here"
+  expect look_at(tab, "Quotations", "heading_size") == "44px 44px 44px, Default"
+}
+
+test "she's told of a banner that can't have three columns" {
+  tab = open_page([:features, :banner, :numbers])
+  expect use_on_all(tab, "Columns")
+    == "Columns on Desktop: changed 1 block. Skipped 1 banner, as a banner has at most 2 columns."
+  expect look_at(tab, "Banner", "columns") == "2 2 2, Default"
+}
+
+test "every setting has the button, which the keyboard reaches from the setting's field" {
+  tab = open_page([:banner, :features])
+  expect tab.count(css(".setting .use-on-all")) == tab.count(css(".setting"))
+  tab.type("Gap in pixels", "500")
+  for _ in 0..2 { tab.press("shift+tab") }
+  tab.press(each("enter", "space"))
+  expect tab.is_focused("Use on all blocks: Gap")
+  expect look_at(tab, "Feature row", "gap") == "120px 120px 120px, Set here"
+}
+
+test "the button adds no height, and stays put as the round arrow comes and goes" {
+  tab = open_tab("/")
+  tab.resize(each(1280, 320), 1600)
+  place = tab.bounding_box("Use on all blocks: Gap")
+  tab.type("Gap", "60")
+  expect tab.bounding_box("Use on all blocks: Gap") == place
+  expect tab.bounding_boxes(css(".setting .title")).all(it => it.height == 24.0)
+  tab.click("Clear Gap")
+  expect tab.bounding_box("Use on all blocks: Gap") == place
+}
