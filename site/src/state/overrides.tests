@@ -1,5 +1,5 @@
-import test_tabs { BrowserTab, css, open_tab }
-import ../helpers { cramped_settings, enter, last_toast, open_page, origin_of, stream_of }
+import test_tabs { BrowserTab, css, open_blank_tab, open_tab, wait }
+import ../helpers { enter, last_toast, open_page, origin_of, stream_of }
 import ../rules/kinds { Kind }
 
 with test_tabs
@@ -130,4 +130,32 @@ test "the button adds no height, and stays put as the round arrow comes and goes
   expect tab.bounding_boxes(css(".setting .title")).all(it => it.height == 24.0)
   tab.click("Clear Gap")
   expect tab.bounding_box("Use on all blocks: Gap") == place
+}
+
+// Sending these Sides ends the warning under Columns, so the rows below that move up.
+test "a press counts even if the number that it sends moves the button" {
+  tab = open_page([:features, :quotes])
+  tab.resize(1280, 1000)
+  tab.click("Edit Tablet")
+  tab.type("Sides in pixels", "20")
+  place = tab.bounding_box("Use on all blocks: Sides")
+  tab.point_at("Use on all blocks: Sides", 12.0, 12.0)
+  tab.pointer_down()
+  wait(100ms)
+  tab.pointer_up()
+  expect tab.bounding_box("Use on all blocks: Sides").y < place.y - place.height
+  expect tab.texts(css(".toast")).size == 1 and tab.is_focused("Use on all blocks: Sides")
+  expect look_at(tab, "Quotations", "gutter") == "56px 20px 20px, Set here"
+}
+
+test "a tap counts a typed number too, which is a step of its own to undo" {
+  tab = open_blank_tab()
+  tab.add_touch_screen()
+  tab.visit("/")
+  tab.type("Gap in pixels", "12")
+  tab.tap("Use on all blocks: Gap")
+  expect last_toast(tab) == "Gap on Desktop: changed 6 blocks."
+  tab.press("ctrl+z")
+  expect stream_of(tab, "gap")[0] == "12px"
+  expect look_at(tab, "Pricing", "gap").starts_with("28px")
 }

@@ -5,6 +5,7 @@ import ../rules/kinds { Slot }
 import ../rules/origins
 import ../state/overrides
 import ../state/project
+import ../state/typing
 import ../state/workspace
 import ./breakpoint_bar { DeviceIcon }
 
@@ -77,12 +78,22 @@ view ClearButton(slot: Slot) {
   </button>
 }
 
+// A typed number is sent as its field loses the focus, and can bring or end a warning that moves
+// this button from under the pointer. So the field keeps the focus until the press is over.
 view UseOnAllButton(slot: Slot) {
+  fn use_on_all() {
+    await typing.finish()
+    overrides.use_on_all_blocks(slot)
+    Window.focus("use-on-all-{slot.setting.name}")
+  }
+
   <button
+    id="use-on-all-{slot.setting.name}"
     class="ghost icon small use-on-all"
     aria-label="Use on all blocks: {slot.setting.label}"
     data-tip="Use on all blocks"
-    on.click={overrides.use_on_all_blocks(slot)}
+    on.mousedown={event.prevent_default()}
+    on.click={await use_on_all()}
   >
     <Icon name={icons.paint_roller}/>
   </button>
