@@ -31,7 +31,7 @@ Each setting in the inspector has this button. It takes the selected block's val
 - The selected block, and any other that already has the value there, inherited or not.
 - A banner, if the value is more Columns than it can have.
 
-It says how many blocks it changed, and names the setting and the breakpoint. It's one step to undo, or none if it changed nothing, and a typed number is a step of its own before that. The selection and the preview's width stay. It happens once, and ties nothing together.
+It says how many blocks it changed, and names the setting and the breakpoint. It's one step to undo, or none if it changed nothing, and a typed number is a step of its own before that. The selection and the preview's width stay. It happens once, and ties nothing together. Until its message has gone, toasts go over the preview, clear of the inspector.
 
 ## Dead links
 

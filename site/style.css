@@ -33,5 +33,12 @@
 .choices { display: flex; width: 100% }
 .choices button { flex: 1; min-height: 26px; padding: 0 4px; font-size: 12.5px }
 
+/* These go over the preview, which is above the inspector in a narrow window. */
+.toasts.aside { --toasts-inset: auto auto 1rem 248px }
+
+@media (max-width: 980px) {
+  .toasts.aside { --toasts-inset: 120px auto auto 1rem }
+}
+
 /* Fit page can raise toasts from inside Export, and in their usual corner they'd cover Download. */
 .toasts.at-top { --toasts-inset: 1rem 1rem auto auto }

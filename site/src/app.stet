@@ -3,6 +3,7 @@ import widgets/shortcuts
 import widgets/toasts
 import widgets/tooltips
 import ./state/commands
+import ./state/overrides
 import ./state/project
 import ./state/workspace
 import ./views/export_dialog { ExportDialog }
@@ -31,7 +32,7 @@ view Page() {
       none => {}
     }
     <dialog.ConfirmDialog/>
-    <toasts.ToastList class.at-top={workspace.overlay == :exporting}/>
+    <toasts.ToastList class.aside={overrides.are_toasts_aside} class.at-top={workspace.overlay == :exporting}/>
     <tooltips.Tooltips/>
   </div>
 }

@@ -159,3 +159,18 @@ test "a tap counts a typed number too, which is a step of its own to undo" {
   expect stream_of(tab, "gap")[0] == "12px"
   expect look_at(tab, "Pricing", "gap").starts_with("28px")
 }
+
+test "its toasts leave the inspector and Undo clear, and later ones are back in their corner" {
+  tab = open_tab("/")
+  tab.resize(each(1000, 390), 768)
+  for setting in ["Top and bottom", "Sides", "Heading size"] { _ = use_on_all(tab, setting) }
+  wait(1s)
+  (inspector, undo) = (tab.bounding_box(css(".inspector")), tab.bounding_box("Undo"))
+  boxes = tab.bounding_boxes(css(".toast"))
+  expect boxes.size == 3 and boxes.all(it => it.y >= undo.y + undo.height)
+  expect boxes.all(it => it.x + it.width <= inspector.x or it.y + it.height <= inspector.y)
+  wait(10s)
+  tab.click("Fit block")
+  toast = tab.bounding_box(css(".toast"))
+  expect toast.x + toast.width > inspector.x and toast.y > inspector.y
+}

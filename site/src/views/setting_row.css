@@ -10,6 +10,7 @@
 .title { display: flex; align-items: center; gap: 4px; min-height: 24px }
 .title b { margin-inline-end: auto; font-size: 13px; font-weight: 600; white-space: nowrap }
 .clear, .use-on-all { flex: none; width: 24px; min-width: 0; height: 24px; min-height: 0; padding: 0 }
+.use-on-all { margin-inline: -4px -6px }
 
 .origin {
   overflow: hidden;
