@@ -118,6 +118,13 @@ Cramped blocks, given the length of each heading's longest word:
 - It adds one just where a setting with none would inherit more than its limit, and sets it to that limit.
 - After Fit, those blocks' settings are cramped only at the widest breakpoint or where they were already overridden, and fitting again changes nothing.
 
+Use on all blocks:
+
+- It adds or replaces overrides only for that setting, and only at the breakpoint that it's given. It removes none, and changes no value on a wider screen.
+- A block gets one, of the selected block's value, just if it has the setting and a different value there, unless it's a banner and the value is over 2 Columns. The selected block gets none.
+- Afterward, every block that has the setting has that value there, apart from such banners, and doing it again changes nothing.
+- Its two counts are those of the blocks that it changed and the banners that it skipped.
+
 The proofs stop at those values. They say nothing of the text that's exported, of what a browser draws, or of what the controls pass to the rules.
 
 These are **checked at run time**:
@@ -137,6 +144,7 @@ These are **only tested**:
 - The wording of a dead link's entry, that choosing it reaches its field and changes nothing, and that Download stays in sight.
 - Finding a heading's longest word, and the two counts that Fit gives. A test compares the warnings and Fit with a plain model, on random pages.
 - That the inspector, the outline and Export show what's cramped, that choosing an entry reaches its setting, and that Fit is one step to undo.
+- That Use on all blocks is given the selected block, the breakpoint on show and a number that's just been typed, and is one step to undo. So are its message, its place in the row, and reaching it by keyboard.
 - That the estimate is good enough for the words that new blocks start with. A script fits one block of each kind, and finds no word of the export split in Chromium at 320, 390 or 640px.
 - That a saved design reads back the same, that names are tidied, which ones look alike, and which names an old design is given.
 - Dragging, Undo, files, pictures, full storage, working in two tabs, and keeping what's half typed.
@@ -171,7 +179,7 @@ The owner has decided all of these.
 
 | Where | What |
 |-|-|
-| site/src/rules | The design and its claims, with no vars or views. Start at cascade.stet, and then differences.stet, dead_links.stet, cramped.stet and fit.stet |
+| site/src/rules | The design and its claims, with no vars or views. Start at cascade.stet, and then differences.stet, dead_links.stet, cramped.stet, fit.stet and sharing.stet |
 | site/src/export | Turns a design into elements, CSS and HTML. The preview uses the same elements and CSS, with container queries in place of media queries |
 | site/exported.css | The styles that every exported page shares |
 | site/src/state | What the editor holds, and the changes that can be made to it |

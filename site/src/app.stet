@@ -32,7 +32,10 @@ view Page() {
       none => {}
     }
     <dialog.ConfirmDialog/>
-    <toasts.ToastList class.aside={overrides.are_toasts_aside} class.at-top={workspace.overlay == :exporting}/>
+    <toasts.ToastList
+      class.aside={overrides.are_toasts_aside}
+      class.at-top={workspace.overlay == :exporting}
+    />
     <tooltips.Tooltips/>
   </div>
 }

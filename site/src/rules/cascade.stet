@@ -280,7 +280,7 @@ spec fn Cascade.keeps_wider(self, before: Cascade, at: Size) -> Bool {
 }
 
 // The harm to avoid is that mending the page for a small screen spoils it on a larger one.
-spec fn Cascade.spares_wider_screens(self, before: Cascade, at: Size) -> Bool {
+pub spec fn Cascade.spares_wider_screens(self, before: Cascade, at: Size) -> Bool {
   every width: Size {
     before.breakpoints[at].reaches(width) or every slot: Slot {
       @value_at_width(slot, width) == before.value_at_width(slot, width)

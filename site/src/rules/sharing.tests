@@ -1,5 +1,4 @@
 import ../helpers { Sketch, added_to, new_page, page_of }
-import ./blocks { Block }
 import ./kinds { Kind }
 
 test "only the blocks that have the setting get it" {
