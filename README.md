@@ -74,7 +74,7 @@ Where a banner's picture is hidden, its Columns is never cramped, and its space 
 
 ## The rules that it keeps
 
-These are **proved** of the code in site/src/rules, for every design.
+These are **proved** for every design. The proofs stop at the values that are worked out. They don't cover which change a click or a key asks for, what the editor shows, the text of the exported file, or how a browser draws it.
 
 Values and where they come from:
 
@@ -82,56 +82,55 @@ Values and where they come from:
 - A breakpoint has the next wider one's value, unless it overrides it.
 - Setting or clearing an override changes no value on any wider screen, and leaves all the other overrides as they were.
 - Clearing an override restores the inherited value. At the widest breakpoint, that's the block's default.
-- The source that's worked out for an inherited value is the nearest wider breakpoint that sets it, or else the widest.
+- An inherited value is traced to the nearest wider breakpoint that sets it, or else the widest.
 - Every value is within its setting's range, and a banner has one column or two.
 
 Breakpoints and blocks:
 
-- No two breakpoints have the same name, and no two blocks have the same id or the same name in the export.
+- No two breakpoints have exactly the same name, and no two blocks have the same id or the same name in the export.
 - Adding, removing, renaming or moving a breakpoint leaves every other one's name, edge and overrides alone. Renaming or moving one keeps its own overrides too.
 - An edge goes where it's asked to if there's room, and never the wrong way or too far.
 - A breakpoint that's named after its edge, such as "800px", is renamed as that edge moves, unless the new name is taken. Any other name stays.
 - Adding a breakpoint changes no value at any width. Removing one changes only the values that came from it, and so none on a wider screen.
 - Adding, copying, moving, rewording or deleting a block leaves the other blocks' order, content and overrides alone.
-- A new block has no overrides, a copy has its original's, and a deleted block leaves none behind. Its id is never given to another.
-- None of those changes panics, if it's given a position that exists and a value that's in range.
+- A new block has no overrides, a copy has its original's, and a deleted block leaves none behind. A deleted block's id is never given to a new one.
+- None of those changes can crash, if it's given a position that exists and a value that's in range.
 - Mending the breakpoints of a design from the first version keeps every edge and override, except that a banner's columns are cut to two.
 
 The export:
 
-- Every setting of every block is listed for export.
-- The values chosen at a narrower breakpoint are exactly those that differ from the next wider one's. So an override that repeats what it inherits is left out.
-- If those values are read as a browser reads them, where the last match wins, each width gets the values that were designed for it.
-- The address that's chosen for a link is a web, mail or phone address, or else starts with `#` or `/`, so a browser never takes a site's name for a file's. The one for a picture, in site/src/export, is a `data:` address, and a picture that has a good one is never passed over.
+- The widest breakpoint gets a value for every setting of every block.
+- A narrower one gets just the values that differ from the next wider one's. So an override that repeats what it inherits is left out.
+- Applied from widest to narrowest, as a browser applies them, those values give each width what was designed for it.
+- A link that's accepted is a web, mail or phone address, or else starts with `#` or `/`. That it leads where she meant is only tested.
+- A banner's picture is accepted only if its address holds the picture itself, and doesn't point elsewhere.
 
-Dead links:
+Dead links, given which addresses count as blank or refused:
 
 - If a visitor at any width can see a link that's dead there for one of the four reasons, it's in the list, once. No other link is.
 - The list is in the page's order, with a menu's links before its button.
-- Each link is given the first reason that applies. The fourth has the block that the link names, and just the breakpoints where the link shows and that block is hidden, widest first.
+- Each link is given the first reason that applies. If it leads to a hidden block, the reason names that block, and just the breakpoints where the link shows and the block doesn't, widest first.
 
 Cramped blocks, given the length of each heading's longest word:
 
 - The test width and the three limits are as they're given above, and a limit that's offered is within its setting's range.
 - The list has each block and breakpoint where something is cramped, once, and no other. It's in the page's order and then widest first, and each has just its cramped settings, in order.
 - Fit only adds overrides, to the blocks asked for. It never changes an existing one or the widest breakpoint, and never makes a value larger.
-- It adds one just where a setting with none would inherit more than its limit, and sets it to that limit.
+- At each narrower breakpoint, it adds an override just where a setting that has none would inherit more than its limit, and sets it to that limit.
 - After Fit, those blocks' settings are cramped only at the widest breakpoint or where they were already overridden, and fitting again changes nothing.
 
 Use on all blocks:
 
-- It adds or replaces overrides only for that setting, and only at the breakpoint that it's given. It removes none, and changes no value on a wider screen.
-- A block gets one, of the selected block's value, just if it has the setting and a different value there, unless it's a banner and the value is over 2 Columns. The selected block gets none.
-- Afterward, every block that has the setting has that value there, apart from such banners, and doing it again changes nothing.
+- It adds or replaces overrides only for that setting, and only at one breakpoint. It removes none, and changes no value on a wider screen.
+- Just the blocks that have the setting, and a different value there, get the selected block's value as an override. A banner is skipped if that's over 2 Columns. The selected block is left as it is.
+- Afterward, every block that has the setting has that value there, apart from skipped banners, and doing it again changes nothing.
 - Its two counts are those of the blocks that it changed and the banners that it skipped.
-
-The proofs stop at those values. They say nothing of the text that's exported, of what a browser draws, or of what the controls pass to the rules.
 
 These are **checked at run time**:
 
 - A design that's read from a file or from the browser has to have ordered edges, good names, values in range and distinct ids, or it's refused.
 - A typed name is checked for its length and its spacing.
-- A control has to pass a position that exists and a value that's in range. If one didn't, that event would panic and change nothing.
+- A control has to pass a position that exists and a value that's in range. If one didn't, that click or key would fail and change nothing.
 
 These are **only tested**:
 
@@ -139,8 +138,8 @@ These are **only tested**:
 - Writing the chosen values as CSS. A test reads that text back after random edits.
 - That each setting has its effect, and that the export is laid out as the preview is. A script changes every setting of each of the sample's eight blocks, and measures both pages in Chromium, on both sides of each edge.
 - That the export has no script and loads nothing. Tests put hostile text in every field of every kind of block, including a picture's address and description, and allow only the tags, attributes and addresses on a list.
-- That a link leads to the site or the mailbox that was typed, and that a good link is accepted at all.
-- That the links which are checked are those in the file. A test compares the list with what visitors would find in the HTML and CSS of random pages. The proofs also take on trust how an address is trimmed, and which are refused.
+- That a link leads to the site or the mailbox that was typed, how its address is trimmed, and that a good link or picture reaches the file at all.
+- That the links which are checked are those in the file. A test compares the list with what visitors would find in the HTML and CSS of random pages.
 - The wording of a dead link's entry, that choosing it reaches its field and changes nothing, and that Download stays in sight.
 - Finding a heading's longest word, and the two counts that Fit gives. A test compares the warnings and Fit with a plain model, on random pages.
 - That the inspector, the outline and Export show what's cramped, that choosing an entry reaches its setting, and that Fit is one step to undo.
