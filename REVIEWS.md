@@ -35,3 +35,49 @@ Each starts from the sample, with its Banner selected, in a window of 1440 by 90
 - **After a rollback, a large unreadable design stops all saving.** With one of 2.7 MB, even a blank page is "Not saved", and saving the unreadable page to a file doesn't free the room. The editor has no way to discard it.
 - **Some links that can't work aren't listed as dead:** `mailto:` or `tel:` with nothing after it, `@halo.lamp`, which is exported as a mailbox, and `https://https://example.com`. None meets the four reasons.
 - **A preview width that's too large can end on Phone.** Typing 3000 and pressing Tab leaves the preview at 300.
+
+## 2027-01-08, a second review, at 67a6512
+
+The code is as it was for the review above, so its three bugs are still open. This one looked elsewhere, in Chromium, on the built page. Touch was emulated, and no real tablet was tried.
+
+- Touch, narrow and short windows, Compare with six breakpoints, the command palette, shortcuts while a dialog or menu is open, and reordering by keyboard.
+- The Content panel: moving and removing items, the list of addresses, Japanese input, and a heading of 100,000 letters.
+- Pictures that were rotated, cut short, empty or one pixel high, design files in other encodings, a first-version design, and storage that was blocked or cleared.
+- 162 random edits to breakpoints, blocks and overrides, against a separate model. All agreed.
+- 1,360 random clicks, keys and resizes, in eight sessions. Nothing crashed, and undoing and then redoing each session gave back its first and last designs.
+
+No proved rule failed.
+
+### Bugs, worst first
+
+Each starts from the sample, with its Banner selected. The Undo button takes back the wrong changes in 1 and 2, but only if she notices them before a reload.
+
+1. **Scrolling the inspector with a finger changes the design, with no message.**
+   - Input: on a touch screen of 1180 by 820, pick Phone. Put a finger on the track of the Top and bottom slider, about three quarters of the way along, and swipe straight up to reach the lower settings.
+   - Right: the inspector scrolls and nothing changes, as when the swipe starts just above the slider. She only scrolled.
+   - Seen: it scrolled, and the Banner's Top and bottom on Phone went from an inherited 56 to an override of **155**, which was saved. The same swipe carried that row out of sight. It happens at 820 by 1100 and 390 by 800 too, and the Banner has five such sliders.
+2. **Ctrl+Z in a field joins deleted words onto other words, even another plan's.**
+   - Input: select Pricing, and open Content. Select the first plan's Price, `$79`, and press Backspace. Click Remove on that plan. Then click in Price or Heading, and press Ctrl+Z.
+   - Right: the removed plan comes back, or nothing happens. The Halo plan was never edited, so it keeps `$139`.
+   - Seen: Halo's price became **`$139$79`**, which was saved and exported. Moving the second plan up, in place of removing the first, does the same.
+   - A shorter way: in Navigation, empty the first link's address, pick `#invitation-7` from its list, and press Ctrl+Z. It became `#invitation-7#features-3`, which is dead.
+3. **A long word in a button or a menu link makes the exported page wider than a phone.**
+   - Input: make the Banner's Button `reservations@grandhotelbudapest.com`. Export, and open the file at 390px.
+   - Right: the page stays 390 wide. README.md says that a long word outside the heading can be split, and in the Banner's Text it is.
+   - Seen: the button ran off the screen, and the page was **422** wide, so it scrolls sideways. The preview shows the button cut off, and Export says "No blocks are cramped".
+   - A Footer link of `customerservice@halosunriselamps.co.uk` makes the page 367 wide at 360px. At 640px, a Pricing button of `Vertragsabschluss` sticks 24px out of each card.
+4. **In a narrow window, double-clicking a block may not open its words.**
+   - Input: in a window of 900 by 900, choose "Whole page", and double-click the Banner in the preview.
+   - Right: its Content fields show. README.md says "Double-click a block to change its words or its picture".
+   - Seen: "Whole page" stayed, and no fields showed.
+5. **On a touch screen, the preview's width can't be read.**
+   - Input: open the editor on a touch screen of 1180 by 820, or 390 by 664.
+   - Right: the width field says 1280, as it does with a mouse.
+   - Seen: it says "12…". Three digits fit.
+
+### For the owner to decide
+
+- **A typed edge stops at its neighbor, with no message.** Type 600 for Tablet and then 400 for Phone, from the top down, and Tablet ends at 640. Only the field's changed number shows it.
+- **Shortcuts run behind the ⋯ menu, but not in Export.** With the menu open, Delete deletes the selected block. In Export, Ctrl+Z doesn't take back Fit page.
+- **The list of addresses doesn't use the outline's names.** Add a Feature row, and it's "Feature row 2" in the outline but `#features-9` in the list. A link to the wrong row isn't dead, so nothing warns of it.
+- **A phone on its side has almost no inspector.** At 844 by 340 it starts 70px high, with the preview's page about as small.
