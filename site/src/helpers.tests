@@ -1,5 +1,5 @@
 import json
-import test_tabs { BrowserTab, css, open_tab }
+import test_tabs { BoundingBox, BrowserTab, css, open_tab, wait }
 import ./rules/blocks { Content }
 import ./rules/cramped
 import ./rules/design { Design }
@@ -120,3 +120,23 @@ pub fn open_page(added: [Kind]) -> BrowserTab {
 pub fn cramped_settings(tab: BrowserTab) -> List<Text> { tab.texts(css(".setting .cramped p")) }
 
 pub fn last_toast(tab: BrowserTab) -> Text { tab.texts(css(".toast"))[0].replace(" ×", "") }
+
+// The sample with its Banner selected, in a window that shows Heading size without scrolling.
+pub fn open_sample() -> BrowserTab {
+  tab = open_tab("/")
+  tab.resize(1440, 900)
+  tab
+}
+
+// Moves the pointer to a point of the window, whatever is there.
+pub fn point_at_middle(tab: BrowserTab, box: BoundingBox) {
+  tab.point_at(css(".editor"), box.x + box.width / 2.0, box.y + box.height / 2.0)
+}
+
+// Clicks where a control is now, as a hand would, even if it's covered or moves meanwhile.
+pub fn click_by_hand(tab: BrowserTab, target: Str) {
+  point_at_middle(tab, tab.bounding_box(target))
+  tab.pointer_down()
+  wait(100ms)
+  tab.pointer_up()
+}
