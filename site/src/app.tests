@@ -1,5 +1,5 @@
-import test_tabs { css, open_blank_tab, open_tab, wait }
-import ./helpers { columns_of, stream_of }
+import test_tabs { BoundingBox, css, open_blank_tab, open_tab, wait }
+import ./helpers { columns_of, point_at_middle, stream_of }
 
 with test_tabs
 
@@ -79,6 +79,38 @@ test "a number that's just been typed is kept through any drag with a finger" {
   tab.finger_up()
   for button in ["Select Banner", "Edit Phone"] { tab.click(button) }
   expect stream_of(tab, "gap") == ["64px", "32px", "12px"]
+}
+
+fn overlap(a: BoundingBox, b: BoundingBox) -> BoundingBox {
+  (x, y) = (max(a.x, b.x), max(a.y, b.y))
+  (right, bottom) = (min(a.x + a.width, b.x + b.width), min(a.y + a.height, b.y + b.height))
+  BoundingBox { x, y, width: right - x, height: bottom - y }
+}
+
+test "the pointer reaches every control that any tooltip lies over" {
+  set_time_limit(2m)
+  tab = open_tab("/")
+  tab.resize(1440, 1500)
+  tab.set_frame_rate(10)
+  for button in ["Edit Phone", "Select Pricing", each("Layout", "Content")] { tab.click(button) }
+  controls = tab.bounding_boxes(css("button, input, textarea"))
+  var covered = 0
+  for owner in tab.bounding_boxes(css("[data-tip]:not(:disabled)")) {
+    point_at_middle(tab, owner)
+    wait(1s)
+    tip = tab.bounding_box(css(".floating-panel"))
+    for control in controls {
+      shared = overlap(tip, control)
+      if min(shared.width, shared.height) < 4.0 { continue }
+      point_at_middle(tab, owner)
+      wait(1s)
+      point_at_middle(tab, shared)
+      expect tab.bounding_box(css(":is(button, input, textarea):hover")) == control
+      covered += 1
+    }
+  }
+
+  expect covered >= 10
 }
 
 test "random use doesn't break the editor" {
