@@ -42,3 +42,6 @@
 
 /* Fit page can raise toasts from inside Export, and in their usual corner they'd cover Download. */
 .toasts.at-top { --toasts-inset: 1rem 1rem auto auto }
+
+/* A tooltip lies over the next control, so it lets the pointer through. */
+.tooltip { pointer-events: none }

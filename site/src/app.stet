@@ -36,6 +36,6 @@ view Page() {
       class.aside={overrides.are_toasts_aside}
       class.at-top={workspace.overlay == :exporting}
     />
-    <tooltips.Tooltips/>
+    <tooltips.Tooltips popup_class="tooltip"/>
   </div>
 }
