@@ -1,4 +1,4 @@
-import test_tabs { css, open_tab }
+import test_tabs { BrowserTab, css, open_tab }
 import ../helpers { click_by_hand, cramped_settings, open_sample, origin_of, stream_of }
 
 with test_tabs
@@ -27,4 +27,64 @@ test "a click counts though the number that it sends ends a warning" {
   click_by_hand(tab, "Alignment: Center")
   expect stream_of(tab, "heading_size")[2] == "20px" and stream_of(tab, "alignment")[2] == "Center"
   expect ["heading_size", "alignment"].all(setting => origin_of(tab, setting) == "Set here")
+}
+
+// What's saved and what's selected, now and after each Undo.
+fn history_of(tab: BrowserTab) -> List<Text> {
+  var found = tab.texts(css(".inspector h2, .scope b"))
+  loop {
+    found.push(tab.stored(:local, "design") else "")
+    if tab.is_disabled("Undo") { return found }
+    tab.press_in("Export", "ctrl+z")
+  }
+}
+
+// Each entry moves its target, or takes it away: in the inspector, the outline, the preview and
+// the breakpoint bar.
+test "a click or a tap straight after typing does just what it would after Enter" {
+  set_time_limit(2m)
+  (field, typed, target) = each(
+    ("Sides in pixels", "30", "Picture: Hidden"),
+    ("Sides in pixels", "30", "Heading size"),
+    ("Sides in pixels", "30", "Heading size on Tablet: 44px"),
+    ("Sides in pixels", "30", "Use on all blocks: Text size"),
+    ("Sides in pixels", "30", "Select Quotations"),
+    ("Sides in pixels", "30", "Lagoon"),
+    ("Top and bottom in pixels", "200", css(".features h2")),
+    ("Phone goes up to", "240", "Alignment: Right"),
+    ("Name of Desktop", "Very large monitors", "Edit Tablet"),
+  )
+  is_tap = each(false, true)
+  [with_enter, without] = [true, false].map(has_enter => {
+    tab = open_tab("/", browser: "{has_enter}")
+    tab.resize(1440, 1500)
+    for button in ["Edit Phone", "Change breakpoints"] { tab.click(button) }
+    tab.type(field, typed)
+    if has_enter { tab.press("enter") }
+    if is_tap { tab.tap(target) } else { click_by_hand(tab, target) }
+    history_of(tab)
+  }) else panic("there are two")
+
+  expect without == with_enter
+}
+
+test "a warning's button counts even if the number that it sends ends the warning" {
+  tab = open_sample()
+  tab.click("Edit Phone")
+  tab.type("Sides", "30")
+  tab.type("Sides in pixels", "10")
+  click_by_hand(tab, "Set to 24px: Sides")
+  expect stream_of(tab, "gutter")[2] == "24px" and tab.is_focused(css("#setting-gutter"))
+  tab.click("Undo")
+  expect stream_of(tab, "gutter")[2] == "10px"
+}
+
+test "a press that's dragged off its button sends the number, and does nothing else" {
+  tab = open_sample()
+  tab.type("Gap in pixels", "12")
+  tab.hover("Columns: 1")
+  tab.pointer_down()
+  tab.point_at("Columns: 1", 10.0, -60.0)
+  tab.pointer_up()
+  expect stream_of(tab, "gap")[0] == "12px" and stream_of(tab, "columns")[0] == "2"
 }
