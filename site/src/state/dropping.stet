@@ -3,6 +3,7 @@ import browser
 import extra/sortable/dragging
 import ../rules/kinds { Kind }
 import ./arranging
+import ./typing
 
 pub var carried: Kind? = none
 
@@ -23,6 +24,7 @@ pub fn begin(kind: Kind, press: EventHandle) {
 }
 
 fn lift(kind: Kind) {
+  typing.leave_field()
   @was_press_dragged = true
   @carried = kind
 }

@@ -2,27 +2,46 @@
 // removed first sends nothing, so it has to be left before anything that could remove it.
 import browser
 
-// Sends what's been typed, and gives the field the focus back.
-pub fn finish() {
-  field = focused_field() else return
-  field.blur()
-  await next_draw()
-  field.focus()
-}
+// A press takes the focus as it begins. What's sent then could move the pressed control from under
+// the pointer, so it waits until the press is let go, which is just before the click.
+var is_pressing = false
 
-// A finger can drag these without moving the focus, as a mouse would.
-const draggable = ".edge, .library, .outline"
+pub fn wait_for_release() { await until not @is_pressing }
 
-task leave_field_in_time {
-  window.on_beforeunload(_ => leave_field())
-  document.on_pointerdown(
-    press => if press.target?.as<Element>()?.closest(draggable) is not none { leave_field() },
+task follow_presses {
+  // A slider acts as the press begins, so what's been typed can't wait.
+  document.on_mousedown(
+    press => @is_pressing =
+      press.button == 0 and press.target?.as<Element>()?.closest("[type=range]") is none,
     capture: true,
   )
+
+  // A tap has a mouseup after its pointerup, and a disabled button has only the pointerup.
+  document.on_mouseup(_ => @is_pressing = false, capture: true)
+  document.on_pointerup(_ => @is_pressing = false, capture: true)
+  document.on_pointercancel(_ => @is_pressing = false, capture: true)
+  document.on_contextmenu(_ => @is_pressing = false, capture: true)
+  window.on_beforeunload(_ => leave_field())
 }
 
-fn leave_field() {
+// Sends what's been typed without waiting for the press to end. A drag has to call this, since it
+// acts before then, and a finger's doesn't move the focus.
+pub fn leave_field() {
+  @is_pressing = false
   if focused_field() is some(field) { field.blur() }
+}
+
+// The same, but it returns once that has taken effect.
+pub fn send() {
+  leave_field()
+  await next_draw()
+}
+
+// Sends what's been typed, and gives the field the focus back.
+pub fn finish() {
+  focused = focused_field()
+  await send()
+  if focused is some(field) { field.focus() }
 }
 
 fn focused_field() -> HTMLInputElement? { document.active_element?.as<HTMLInputElement>() }

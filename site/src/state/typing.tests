@@ -29,6 +29,13 @@ test "a click counts though the number that it sends ends a warning" {
   expect ["heading_size", "alignment"].all(setting => origin_of(tab, setting) == "Set here")
 }
 
+// `tap` fails if its target moves, as a slider may once the finger has reached it.
+fn tap_by_hand(tab: BrowserTab, target: Str) {
+  box = tab.bounding_box(target)
+  tab.finger_down(target, box.width / 2.0, box.height / 2.0)
+  tab.finger_up()
+}
+
 // What's saved and what's selected, now and after each Undo.
 fn history_of(tab: BrowserTab) -> List<Text> {
   var found = tab.texts(css(".inspector h2, .scope b"))
@@ -55,13 +62,14 @@ test "a click or a tap straight after typing does just what it would after Enter
     ("Name of Desktop", "Very large monitors", "Edit Tablet"),
   )
   is_tap = each(false, true)
+  tab = open_tab("/")
+  tab.resize(1440, 1400)
   [with_enter, without] = [true, false].map(has_enter => {
-    tab = open_tab("/", browser: "{has_enter}")
-    tab.resize(1440, 1500)
+    tab.reload()
     for button in ["Edit Phone", "Change breakpoints"] { tab.click(button) }
     tab.type(field, typed)
     if has_enter { tab.press("enter") }
-    if is_tap { tab.tap(target) } else { click_by_hand(tab, target) }
+    if is_tap { tap_by_hand(tab, target) } else { click_by_hand(tab, target) }
     history_of(tab)
   }) else panic("there are two")
 

@@ -4,6 +4,7 @@ import widgets/toasts
 import ../rules/cascade { Edge, least_width, most_breakpoints, most_width }
 import ../rules/names
 import ../state/project
+import ../state/typing
 import ../state/workspace
 import ./icon_button { IconButton }
 
@@ -38,14 +39,20 @@ view Panel(on.close) {
           aria-label="Name of {breakpoint.name}"
           maxlength={names.longest}
           value="{breakpoint.name}"
-          on.change={rename(at, value)}
+          on.change={
+            await typing.wait_for_release()
+            rename(at, value)
+          }
         />
         if breakpoint.max_width is some(edge) {
           <input
             aria-label="{breakpoint.name} goes up to"
             inputmode="numeric"
             value={Int(edge)}
-            on.change={workspace.move_edge(at, value)}
+            on.change={
+              await typing.wait_for_release()
+              workspace.move_edge(at, value)
+            }
           />
           // The next row takes this one's place, so a double click would remove that too.
           <IconButton

@@ -7,6 +7,7 @@ import ../rules/widths
 import ../state/arranging
 import ../state/overrides
 import ../state/project
+import ../state/typing
 import ../state/workspace
 
 pub view Outline() {
@@ -17,7 +18,10 @@ pub view Outline() {
     id={block => block.id}
     name={block => project.design.name_of(block)}
     label="Blocks"
-    on.move={arranging.move(value.id, value.to.index)}
+    on.move={
+      await typing.finish()
+      arranging.move(value.id, value.to.index)
+    }
   >
     view row(block) { <Entry block={block}/> }
   </Sortable>

@@ -2,6 +2,7 @@
 import extra/panes/divider { Divider }
 import ../rules/cascade { least_width, most_width }
 import ../state/project
+import ../state/typing
 import ../state/workspace
 import ./preview { Preview }
 
@@ -38,7 +39,10 @@ pub view ResizablePreview(room: F64) {
         least={least_width}
         most={most_width}
         step={5}
-        on.grab={@grip = Grip { width: workspace.width, zoom: @zoom }}
+        on.grab={
+          typing.leave_field()
+          @grip = Grip { width: workspace.width, zoom: @zoom }
+        }
         on.move={follow(value)}
         on.release={@grip = none}
       />

@@ -50,6 +50,14 @@ view Warning(slot: Slot, limit: Int, is_first: Bool) {
   live width = cramped.test_width(project.cascade, workspace.at)
   live most = slot.setting.describe(limit)
 
+  // A typed number could take this button away before its click, so the field keeps the focus
+  // until then.
+  fn set_to(offered: Int) {
+    await typing.send()
+    overrides.set(slot, offered)
+    Window.focus("setting-{slot.setting.name}")
+  }
+
   <div class="cramped">
     <Icon name={icons.triangle_alert}/>
     <p>"Cramped at {@width}px. The limit is {@most}."</p>
@@ -57,7 +65,8 @@ view Warning(slot: Slot, limit: Int, is_first: Bool) {
       <button
         class="small"
         aria-label="Set to {@most}: {slot.setting.label}"
-        on.click={overrides.set(slot, limit)}
+        on.mousedown={event.prevent_default()}
+        on.click={await set_to(limit)}
       >
         "Set to {@most}"
       </button>
@@ -78,22 +87,15 @@ view ClearButton(slot: Slot) {
   </button>
 }
 
-// A typed number is sent as its field loses the focus, and can bring or end a warning that moves
-// this button from under the pointer. So the field keeps the focus until the press is over.
 view UseOnAllButton(slot: Slot) {
-  fn use_on_all() {
-    await typing.finish()
-    overrides.use_on_all_blocks(slot)
-    Window.focus("use-on-all-{slot.setting.name}")
-  }
-
   <button
-    id="use-on-all-{slot.setting.name}"
     class="ghost icon small use-on-all"
     aria-label="Use on all blocks: {slot.setting.label}"
     data-tip="Use on all blocks"
-    on.mousedown={event.prevent_default()}
-    on.click={await use_on_all()}
+    on.click={
+      await typing.finish()
+      overrides.use_on_all_blocks(slot)
+    }
   >
     <Icon name={icons.paint_roller}/>
   </button>
@@ -108,7 +110,10 @@ view Slider(slot: Slot, current: Int) {
       max={slot.most()}
       value={current}
       on.input={overrides.slide(slot, value)}
-      on.pointerdown={project.end_gesture()}
+      on.pointerdown={
+        typing.leave_field()
+        project.end_gesture()
+      }
       on.pointerup={project.end_gesture()}
     />
     <input
@@ -116,7 +121,10 @@ view Slider(slot: Slot, current: Int) {
       inputmode="numeric"
       aria-label="{slot.setting.label} in pixels"
       value={current}
-      on.change={overrides.set(slot, value)}
+      on.change={
+        await typing.wait_for_release()
+        overrides.set(slot, value)
+      }
     />
   </div>
 }
