@@ -1,0 +1,1 @@
+// Undo and redo while she's in a field.

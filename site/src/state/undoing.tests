@@ -1,0 +1,73 @@
+import test_tabs { BrowserTab, css, in_row }
+import ../helpers { enter, open_sample, origin_of, stream_of }
+
+with test_tabs
+
+// The words of every block, and those in one field.
+fn words_of(tab: BrowserTab, field: Str) -> (List<Text>, Text) {
+  (tab.texts(css(".page")), tab.value(field))
+}
+
+// Each field is emptied, and then the button makes the editor put other words there.
+test "wherever Undo and Redo are pressed, the page and its fields only get words that they've had" {
+  (field, button) = each(
+    (in_row("Plan 1", "Price"), "Remove Plan 1"),
+    (in_row("Plan 1", "Name"), "Move Plan 2 up"),
+    ("Heading", "Undo"),
+    ("Title in the browser's tab", "Undo"),
+    ("Preview width", "Edit Phone"),
+    (css("input.named.at-1"), "Remove Tablet"),
+    ("Phone goes up to", "Edit Phone"),
+    ("New breakpoint goes up to", "Edit Phone"),
+  )
+  tab = open_sample()
+  for opener in ["Select Pricing", "Content", "Change breakpoints"] { tab.click(opener) }
+  var had = [words_of(tab, field)].list()
+  for key in ["ctrl+a", "backspace"] { tab.press_in(field, key) }
+  had.push(words_of(tab, field))
+  tab.click(button)
+  had.push(words_of(tab, field))
+  tab.click(each(field, "Export"))
+  for key in ["ctrl+z", "ctrl+y", "ctrl+z", "ctrl+z", "ctrl+shift+z"] {
+    tab.press(key)
+    (page, text) = words_of(tab, field)
+    expect had.any(it => it.0 == page) and had.any(it => it.1 == text)
+  }
+}
+
+test "in any field, Ctrl+Z takes back what's just been typed, and its redo brings that back" {
+  (opener, field) = each(
+    ("Layout", "Gap in pixels"),
+    ("Layout", "Preview width"),
+    ("Layout", "Title in the browser's tab"),
+    ("Content", "Text"),
+    ("Content", "Button's link"),
+    ("Change breakpoints", "Name of Phone"),
+    ("Change breakpoints", "New breakpoint's name"),
+  )
+  tab = open_sample()
+  for button in ["Lagoon", opener] { tab.click(button) }
+  before = tab.value(field)
+  for key in ["ctrl+end", "1", "2"] { tab.press_in(field, key) }
+  for redo in ["ctrl+shift+z", "ctrl+y"] {
+    tab.press("ctrl+z")
+    expect tab.value(field) == before and tab.attribute("Lagoon", "aria-pressed") == "true"
+    tab.press(redo)
+    expect tab.value(field) == "{before}12"
+  }
+}
+
+test "typing goes on from the same place after Ctrl+Z" {
+  tab = open_sample()
+  tab.click("Content")
+  for key in ["home", "right", "x", "ctrl+z", "h"] { tab.press_in("Button", key) }
+  expect tab.value("Button") == "Thry it for 60 nights"
+}
+
+test "a number that Ctrl+Z brings back is sent as a typed one is" {
+  tab = open_sample()
+  tab.click("Edit Phone")
+  enter(tab, "Gap in pixels", "10")
+  for key in ["ctrl+z", "tab"] { tab.press(key) }
+  expect stream_of(tab, "gap")[2] == "32px" and origin_of(tab, "gap") == "Repeats Tablet"
+}
