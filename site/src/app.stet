@@ -5,6 +5,7 @@ import widgets/tooltips
 import ./state/commands
 import ./state/overrides
 import ./state/project
+import ./state/undoing  // Its task starts with the page.
 import ./state/workspace
 import ./views/export_dialog { ExportDialog }
 import ./views/top_bar { TopBar }

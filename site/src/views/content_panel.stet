@@ -142,11 +142,11 @@ view Symbols(chosen: Symbol, on.choose: Symbol) {
 }
 
 view Line(label: Str, text: Text, on.write: Text) {
-  <label>{label}<input value={text} on.input={on.write(value)}/></label>
+  <label>{label}<input data-words="" value={text} on.input={on.write(value)}/></label>
 }
 
 view Paragraph(label: Str, text: Text, on.write: Text) {
-  <label>{label}<textarea value={text} on.input={on.write(value)}></textarea></label>
+  <label>{label}<textarea data-words="" value={text} on.input={on.write(value)}></textarea></label>
 }
 
 view Link(label: Str, block: Block, place: Place, on.write: Text) {
@@ -158,6 +158,7 @@ view Link(label: Str, block: Block, place: Place, on.write: Text) {
     <combobox.Combobox
       id="address-{place.id(block)}"
       aria-label={label}
+      data-words=""
       placeholder="example.com, or # for a block"
       text={text}
       options={@anchors.filter(anchor => anchor.contains(text))}

@@ -29,6 +29,7 @@ pub view PageStyle() {
   <label>
     <span class="hint">"Title in the browser's tab"</span>
     <input
+      data-words=""
       value={project.design.title}
       on.input={project.change(it => it.title = value, gesture: "title")}
     />
