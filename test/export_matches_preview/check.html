@@ -3,6 +3,7 @@
 <iframe id="exported" height="9000"></iframe>
 <script type="module">
 import { effects } from "/effects.js";
+import { stickingOut } from "/long_words.js";
 import { blocks, breakpoints, edits, rounds } from "/rounds.js";
 import { splitWords } from "/split_words.js";
 
@@ -77,6 +78,30 @@ async function checkSample() {
   }
 }
 
+async function writeIn(block, selector, text) {
+  (await labeled(`Select ${block}`)).click();
+  await until(() => editor.contentDocument.querySelector(".inspector h2").innerText === block);
+  (await worded("Content")).click();
+  enter(await control(selector), text);
+}
+
+async function checkLongWords() {
+  const button = ".content > label > input";
+  await writeIn("Banner", button, "reservations@grandhotelbudapest.com");
+  await writeIn("Footer", "[aria-label='Link 1'] input", "customerservice@halosunriselamps.co.uk");
+  await writeIn("Pricing", button, "Vertragsabschluss");
+  await loadExport();
+  const page = exported.contentDocument.body;
+  for (const width of [320, 360, 390, 640]) {
+    exported.width = width;
+    compare(await previewAt(width), page, width);
+    if (stickingOut(page).length > 0) throw `at ${width}px, these stick out: ${stickingOut(page)}`;
+  }
+
+  for (const _ of ["Banner", "Footer", "Pricing"]) (await labeled("Undo")).click();
+  (await worded("Layout")).click();
+}
+
 // The widest goes first, so an edit that reached a wider breakpoint would spoil a value there.
 async function makeEdits(round) {
   for (const [at, breakpoint] of breakpoints.entries()) {
@@ -144,6 +169,7 @@ async function checkFit() {
 async function check() {
   await control(".banner");
   await checkSample();
+  await checkLongWords();
   for (const round of rounds) await checkRound(round);
   await checkFit();
   return "ok";
