@@ -16,6 +16,9 @@
 .action { background: var(--highlight); color: var(--on-highlight); }
 .action { font-size: 0.92em; font-weight: 600; text-decoration: none; }
 .intro > .action { margin-top: 1.6em; }
+.action, .navigation .inner > *, .links a { box-sizing: border-box; max-width: 100%; }
+.inner :where(h1, h2, h3, p, li, blockquote), .links { contain: layout; }
+.action { overflow-x: clip; }
 .grid { display: grid; grid-template-columns: repeat(var(--columns), minmax(0, 1fr)); gap: var(--gap); }
 .tile { padding: 1.6em min(1.6em, 9%); border-radius: 20px; background: var(--card); }
 .tile > * + * { margin-top: 0.6em; }
