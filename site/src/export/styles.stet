@@ -4,8 +4,8 @@ import ../rules/design { Design }
 import ../rules/differences { Layer }
 
 // These rules are the same for every page and at every width. They have no comments, since they're
-// exported. Their `contain` and `clip` stop the gap after a long link, or a letter that's wider than
-// its line, from making the page scroll sideways.
+// exported. Their `contain` and `clip` stop the gap after a long link, or a letter that's wider
+// than its line, from making the page scroll sideways.
 const base: Str = embed "../../exported.css"
 
 // What the width is measured on. It's the window in an export, and a frame in the preview.

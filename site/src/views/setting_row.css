@@ -42,7 +42,7 @@
   --ring: var(--hue);
 }
 
-.slider input { min-width: 0; min-height: 28px; accent-color: var(--hue) }
+.slider :global(input) { min-width: 0; min-height: 28px; accent-color: var(--hue) }
 .amount { height: 28px; padding: 0 8px; text-align: end; font-variant-numeric: tabular-nums }
 
 /* Breakpoints that share a value's source join into one bar, and an override starts a new one. */

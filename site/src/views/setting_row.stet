@@ -8,6 +8,7 @@ import ../state/project
 import ../state/typing
 import ../state/workspace
 import ./breakpoint_bar { DeviceIcon }
+import ./track { Track }
 
 // `excesses` has all of the block's cramped settings at this breakpoint.
 pub view SettingRow(slot: Slot, excesses: List<Excess>) {
@@ -103,19 +104,7 @@ view UseOnAllButton(slot: Slot) {
 
 view Slider(slot: Slot, current: Int) {
   <div class="slider">
-    <input
-      type="range"
-      aria-label={slot.setting.label}
-      min={slot.setting.least}
-      max={slot.most()}
-      value={current}
-      on.input={overrides.slide(slot, value)}
-      on.pointerdown={
-        typing.leave_field()
-        project.end_gesture()
-      }
-      on.pointerup={project.end_gesture()}
-    />
+    <Track slot={slot} current={current}/>
     <input
       class="amount"
       inputmode="numeric"
