@@ -1,5 +1,5 @@
 import test_tabs { BrowserTab, css, open_blank_tab, open_tab, wait }
-import ../helpers { enter, last_toast, open_page, origin_of, stream_of }
+import ../helpers { click_by_hand, enter, last_toast, open_page, open_sample, origin_of, stream_of }
 import ../rules/kinds { Kind }
 
 with test_tabs
@@ -173,4 +173,31 @@ test "its toasts leave the inspector and Undo clear, and later ones are back in 
   tab.click("Fit block")
   toast = tab.bounding_box(css(".toast"))
   expect toast.x + toast.width > inspector.x and toast.y > inspector.y
+}
+
+fn heading_sizes(tab: BrowserTab) -> List<Text> {
+  Kind.all.map(it => look_at(tab, it.label, "heading_size").cut(' ').0)
+}
+
+test "a number with px after it goes to all blocks, as does the nearest to one that's too large" {
+  tab = open_sample()
+  (typed, size) = each(("36px", "36px"), ("999", "96px"))
+  tab.type("Heading size in pixels", typed)
+  click_by_hand(tab, "Use on all blocks: Heading size")
+  expect tab.texts(css(".toast")).size == 1
+  expect last_toast(tab) == "Heading size on Desktop: changed 7 blocks."
+  expect heading_sizes(tab) == List<Text>.filled(8, size)
+  tab.click("Change breakpoints")
+  enter(tab, "Phone goes up to", "700px")
+  expect tab.texts(css(".breakpoint"))[1..] == ["Tablet 701–1023", "Phone up to 700"]
+}
+
+test "a press whose number is refused changes no block" {
+  tab = open_sample()
+  tab.type("Heading size in pixels", each("48.5", "abc", ""))
+  click_by_hand(tab, "Use on all blocks: Heading size")
+  expect tab.is_disabled("Undo") and tab.value("Heading size in pixels") == "68"
+  expect tab.texts(css(".toast")).size == 1
+  expect last_toast(tab) == "Heading size in pixels: That isn't a whole number, so it was refused."
+  expect look_at(tab, "Pricing", "heading_size").starts_with("44px")
 }
