@@ -1,0 +1,1 @@
+// A field for a number of pixels.
