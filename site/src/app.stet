@@ -3,8 +3,8 @@ import widgets/shortcuts
 import widgets/toasts
 import widgets/tooltips
 import ./state/commands
-import ./state/overrides
 import ./state/project
+import ./state/telling
 import ./state/undoing  // Its task starts with the page.
 import ./state/workspace
 import ./views/export_dialog { ExportDialog }
@@ -34,7 +34,7 @@ view Page() {
     }
     <dialog.ConfirmDialog/>
     <toasts.ToastList
-      class.aside={overrides.are_toasts_aside}
+      class.aside={telling.are_toasts_aside}
       class.at-top={workspace.overlay == :exporting}
     />
     <tooltips.Tooltips popup_class="tooltip"/>

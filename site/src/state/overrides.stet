@@ -1,11 +1,10 @@
 // Changes to a block's layout, at the breakpoint that's being previewed.
-import browser
-import widgets/toasts
 import ../rules/blocks { Block }
 import ../rules/kinds { Slot }
 import ../rules/settings
 import ../rules/sharing
 import ./project
+import ./telling
 import ./workspace
 
 pub fn set(slot: Slot, wanted: Int) {
@@ -27,18 +26,7 @@ pub fn clear(slots: [Slot]) {
 
 pub fn use_on_all_blocks(slot: Slot) {
   outcome = project.change(it => sharing.apply(edit it, slot, workspace.at))
-  toasts.show(outcome.describe(slot.setting, workspace.breakpoint_name))
-  keep_toasts_aside()
-}
-
-// In their usual corner, toasts would cover the button that was just pressed, or the next ones.
-pub live are_toasts_aside = keep_toasts_aside.running
-
-action keep_toasts_aside() {
-  restart if running
-
-  await next_draw()
-  while document.query_selector(".toast") is not none { await Window.wait_for_match(".toast") }
+  telling.show_aside(outcome.describe(slot.setting, workspace.breakpoint_name))
 }
 
 pub fn count(block: Block, at: Size) -> Int {

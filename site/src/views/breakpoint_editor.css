@@ -21,6 +21,6 @@
 }
 
 form.rows { margin-block: 10px 8px; padding-top: 10px; border-top: 1px solid var(--border) }
-input { width: 100%; min-width: 0 }
+.rows :global(input) { width: 100%; min-width: 0 }
 .named { border-inline-start: 4px solid var(--hue) }
 [role="alert"] { color: var(--destructive) }

@@ -3,10 +3,12 @@ import icons
 import widgets/toasts
 import ../rules/cascade { Edge, least_width, most_breakpoints, most_width }
 import ../rules/names
+import ../rules/pixels
 import ../state/project
 import ../state/typing
 import ../state/workspace
 import ./icon_button { IconButton }
+import ./pixel_field { PixelField }
 
 // This isn't a Popover, which closes at a press elsewhere and so loses what's still being typed.
 pub view BreakpointEditor() {
@@ -45,14 +47,10 @@ view Panel(on.close) {
           }
         />
         if breakpoint.max_width is some(edge) {
-          <input
-            aria-label="{breakpoint.name} goes up to"
-            inputmode="numeric"
-            value={Int(edge)}
-            on.change={
-              await typing.wait_for_release()
-              workspace.move_edge(at, value)
-            }
+          <PixelField
+            label="{breakpoint.name} goes up to"
+            current={edge}
+            on.send={workspace.move_edge(at, value)}
           />
           // The next row takes this one's place, so a double click would remove that too.
           <IconButton
@@ -72,18 +70,18 @@ view Panel(on.close) {
 
 view NewBreakpoint() {
   var name = ""
-  var width: Int? = workspace.width
+  var width = "{workspace.width}"
   var refusal: Text? = none
 
   // Someone who drags the preview until the layout breaks wants a breakpoint just there.
   task follow_preview {
     restart on workspace.width
 
-    @width = workspace.width
+    @width = "{workspace.width}"
   }
 
   fn submit() {
-    @refusal = add(@name, @width)
+    @refusal = add(@name, pixels.read(@width))
     if @refusal is none { @name = "" }
   }
 

@@ -1,1 +1,34 @@
-// A field for a number of pixels.
+import ../rules/pixels
+import ../state/typing
+
+// A number of pixels, which is sent at Enter or as the field is left. Text that's refused stays to
+// be put right, until she leaves.
+pub view PixelField(label: Str, current: Int, on.send: Int, ...input) {
+  var typed: Text? = none
+
+  fn send(text: Text) {
+    number = pixels.read(text) else return
+    await typing.wait_for_release()
+    @typed = none
+    if number != current { await on.send(number) }
+  }
+
+  fn check() {
+    if @typed is some(text) and pixels.read(text) is none { typing.refuse(label) }
+  }
+
+  <input
+    inputmode="numeric"
+    aria-label={label}
+    value={@typed else "{current}"}
+    on.input={@typed = value}
+    on.change={await send(value)}
+    on.keydown.enter={check()}
+    on.blur={
+      check()
+      await typing.wait_for_release()
+      @typed = none
+    }
+    ...
+  />
+}

@@ -1,6 +1,7 @@
 // One preview, with an edge to drag, under a ruler that shows where the breakpoints lie.
 import extra/panes/divider { Divider }
 import ../rules/cascade { least_width, most_width }
+import ../rules/pixels
 import ../state/project
 import ../state/typing
 import ../state/workspace
@@ -88,12 +89,17 @@ pub view WidthField() {
   fn show_width() { @typed = "{workspace.width}" }
 
   fn apply_if_in_range() {
-    width = @typed.trim().to_int() else return
+    width = pixels.read(@typed) else return
     if least_width <= width <= most_width { workspace.set_width(width) }
   }
 
   fn apply_nearest() {
-    if @typed.trim().to_int() is some(width) { workspace.set_width(width) }
+    workspace.set_width(pixels.read(@typed) else return typing.refuse("Preview width"))
+    show_width()
+  }
+
+  fn leave() {
+    if pixels.read(@typed) is none { typing.refuse("Preview width") }
     show_width()
   }
 
@@ -104,7 +110,7 @@ pub view WidthField() {
       value={edit @typed}
       on.input={apply_if_in_range()}
       on.keydown.enter={apply_nearest()}
-      on.blur={show_width()}
+      on.blur={leave()}
     />
     <span class="hint">"px"</span>
   </span>

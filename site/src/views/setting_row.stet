@@ -8,6 +8,7 @@ import ../state/project
 import ../state/typing
 import ../state/workspace
 import ./breakpoint_bar { DeviceIcon }
+import ./pixel_field { PixelField }
 import ./track { Track }
 
 // `excesses` has all of the block's cramped settings at this breakpoint.
@@ -95,7 +96,7 @@ view UseOnAllButton(slot: Slot) {
     data-tip="Use on all blocks"
     on.click={
       await typing.finish()
-      overrides.use_on_all_blocks(slot)
+      if not typing.was_refused { overrides.use_on_all_blocks(slot) }
     }
   >
     <Icon name={icons.paint_roller}/>
@@ -105,15 +106,11 @@ view UseOnAllButton(slot: Slot) {
 view Slider(slot: Slot, current: Int) {
   <div class="slider">
     <Track slot={slot} current={current}/>
-    <input
+    <PixelField
       class="amount"
-      inputmode="numeric"
-      aria-label="{slot.setting.label} in pixels"
-      value={current}
-      on.change={
-        await typing.wait_for_release()
-        overrides.set(slot, value)
-      }
+      label="{slot.setting.label} in pixels"
+      current={current}
+      on.send={overrides.set(slot, value)}
     />
   </div>
 }
