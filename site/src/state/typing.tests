@@ -96,3 +96,13 @@ test "a press that's dragged off its button sends the number, and does nothing e
   tab.pointer_up()
   expect stream_of(tab, "gap")[0] == "12px" and stream_of(tab, "columns")[0] == "2"
 }
+
+test "what's been typed stays in its field while the press that left it is held" {
+  tab = open_sample()
+  tab.click("Change breakpoints")
+  (field, typed) = each(("Gap in pixels", "12"), ("Name of Tablet", "Pad"))
+  tab.type(field, typed)
+  tab.hover("Done")
+  tab.pointer_down()
+  expect tab.value(field) == typed
+}

@@ -36,16 +36,7 @@ view Panel(on.close) {
       <span class="caption">"Up to (px)"</span>
       <span></span>
       for at, breakpoint in project.cascade.breakpoints key at {
-        <input
-          class="named at-{at}"
-          aria-label="Name of {breakpoint.name}"
-          maxlength={names.longest}
-          value="{breakpoint.name}"
-          on.change={
-            await typing.wait_for_release()
-            rename(at, value)
-          }
-        />
+        <NameField at={at} name={breakpoint.name}/>
         if breakpoint.max_width is some(edge) {
           <PixelField
             label="{breakpoint.name} goes up to"
@@ -66,6 +57,24 @@ view Panel(on.close) {
     <NewBreakpoint/>
     <button class="small done" on.click={on.close()}>"Done"</button>
   </div>
+}
+
+view NameField(at: Size, name: Text) {
+  // Without this, the old name would show again until the press that left the field was over.
+  var waiting: Text? = none
+
+  <input
+    class="named at-{at}"
+    aria-label="Name of {name}"
+    maxlength={names.longest}
+    value={@waiting else name}
+    on.change={
+      @waiting = value
+      await typing.wait_for_release()
+      @waiting = none
+      rename(at, value)
+    }
+  />
 }
 
 view NewBreakpoint() {
