@@ -11,9 +11,10 @@ It's written in Stet, whose pages are experimental. It has only been tried in Ch
 
 ## Open questions
 
-The ticket on using one setting on all the blocks leaves this open. It's built as it's given here.
+The ticket on lost clicks leaves these open. They're built as they're given here.
 
-- What does a banner get when 3 or 4 Columns is used on all blocks? It can only have one or two, so it's left as it is, and the message says so. Giving it two instead would replace her choice with a value that she didn't ask for.
+- Does a refused number stop a click on any control, or only on Use on all blocks? Only there, since no other control uses the number. So typing `abc` and clicking Right refuses the one and does the other.
+- Should a new breakpoint's width go to the nearest allowed if it's out of range? It's still refused with a message, since it never did go to the nearest.
 
 ## Using it
 
@@ -24,14 +25,21 @@ The ticket on using one setting on all the blocks leaves this open. It's built a
 
 Ctrl+K or ⌘K lists the commands and their keys. The ⋯ menu saves the design to a file, or starts a blank page.
 
+## Clicks, typing and touch
+
+- **One click reaches the control that it was aimed at.** A tooltip never takes it. A number or a name that's been typed takes effect first, as its own step to undo, once the press is let go. A slider or a drag sends it as it begins.
+- **Pixels are a whole number, with or without `px`,** in every field that takes them. One that's out of range goes to the nearest allowed. Anything else, or nothing, is refused with a message, and changes nothing. After Enter it stays in the field, to be put right.
+- **Ctrl+Z in a field only ever gives it words that it has had.** In a block's content or the page's title, it undoes the design's last step, which straight after typing is all that was typed in that visit. In any other field it takes back what was typed in that visit, an Enter at a time, and does nothing else. Ctrl+Shift+Z and Ctrl+Y redo.
+- **Scrolling never changes the design.** A finger sets a slider by going along it or tapping it, but not by stopping a panel that's still moving.
+
 ## Use on all blocks
 
-Each setting in the inspector has this button. It takes the selected block's value at the breakpoint on show, inherited or not, and a number that's just been typed counts. Each other block that has the setting, hidden or not, gets that value as an ordinary override there, in place of any that it had. These are left as they are:
+Each setting in the inspector has this button. It takes the selected block's value at the breakpoint on show, inherited or not, and a number that's just been typed counts. If that's refused, the press changes no block. Each other block that has the setting, hidden or not, gets that value as an ordinary override there, in place of any that it had. These are left as they are:
 
 - The selected block, and any other that already has the value there, inherited or not.
 - A banner, if the value is more Columns than it can have.
 
-It says how many blocks it changed, and names the setting and the breakpoint. It's one step to undo, or none if it changed nothing, and a typed number is a step of its own before that. The selection and the preview's width stay. It happens once, and ties nothing together. Until its message has gone, toasts go over the preview, clear of the inspector.
+It says how many blocks it changed, and names the setting and the breakpoint. It's one step to undo, or none if it changed nothing, and a typed number is a step of its own before that. The selection and the preview's width stay. It happens once, and ties nothing together. Until its message or a refusal has gone, toasts go over the preview, clear of the inspector.
 
 ## Dead links
 
@@ -69,6 +77,8 @@ Where a banner's picture is hidden, its Columns is never cramped, and its space 
 ## Limits
 
 - What's cramped is an estimate, which measures no real text. Wide letters, a word of over 20, or a long word outside the heading can still be split with no warning, and a block that's warned of may look fine.
+- A word that can't fit is split across lines, in a button or a link too, so no words make the export scroll sideways from 320px up, unless a block is cramped. A single letter that's wider than its line can't be split, and is cut off at the edge of its button or the window.
+- Touch has only been tried in Chromium's emulation.
 - Other sites and pages aren't visited, so a link to one that's gone isn't listed.
 - A browser that's killed can lose up to a minute of saves. They stay in its local storage all the same, where a rollback can find them.
 
@@ -145,6 +155,9 @@ These are **only tested**:
 - That the inspector, the outline and Export show what's cramped, that choosing an entry reaches its setting, and that Fit is one step to undo.
 - That Use on all blocks is given the selected block, the breakpoint on show and a number that's just been typed, and is one step to undo. So are its message, its place in the row, and reaching it by keyboard.
 - That the estimate is good enough for the words that new blocks start with. A script fits one block of each kind, and finds no word of the export split in Chromium at 320, 390 or 640px.
+- That long words stay on the page. A script fills every field with them, and measures the export at nine widths. Nothing may stick out of its card or its column, or be split if it has room.
+- That no tooltip keeps the pointer from a control, and that a click or a tap straight after typing does what it would after Enter.
+- How pixels are read and refused, what Ctrl+Z does in a field, and that a swipe over the inspector changes nothing. Stopping a moving panel with a finger was only tried by hand.
 - That a saved design reads back the same, that names are tidied, which ones look alike, and which names an old design is given.
 - Dragging, Undo, files, pictures, full storage, working in two tabs, and keeping what's half typed.
 
@@ -157,6 +170,7 @@ The owner has decided all of these.
 - Look-alike letters from two alphabets count as different, so "Desktop" with a Cyrillic o is accepted beside "Desktop".
 - The export names no language, since a wrong one is worse than none.
 - A banner's Gap is drawn exactly.
+- A banner is left as it is when 3 or 4 Columns is used on all blocks.
 - Words, pictures, colors and the list of blocks belong to the whole page, and not to a breakpoint. To drop a block from phones alone, hide it there.
 - A new picture starts with no description, even if the last one had one.
 - A new block has no overrides. The sample has some, to show how they flow.
