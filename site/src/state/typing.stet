@@ -10,12 +10,7 @@ var is_pressing = false
 pub fn wait_for_release() { await until not @is_pressing }
 
 task follow_presses {
-  // A slider acts as the press begins, so what's been typed can't wait.
-  document.on_mousedown(
-    press => @is_pressing =
-      press.button == 0 and press.target?.as<Element>()?.closest("[type=range]") is none,
-    capture: true,
-  )
+  document.on_mousedown(press => @is_pressing = press.button == 0, capture: true)
 
   // A tap has a mouseup after its pointerup, and a disabled button has only the pointerup.
   document.on_mouseup(_ => @is_pressing = false, capture: true)
@@ -25,8 +20,8 @@ task follow_presses {
   window.on_beforeunload(_ => leave_field())
 }
 
-// Sends what's been typed without waiting for the press to end. A drag has to call this, since it
-// acts before then, and a finger's doesn't move the focus.
+// Sends what's been typed without waiting for the press to end. A slider or a drag has to call
+// this, since it acts before then, and before the focus has moved.
 pub fn leave_field() {
   @is_pressing = false
   if focused_field() is some(field) { field.blur() }

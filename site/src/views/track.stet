@@ -28,10 +28,12 @@ pub view Track(slot: Slot, current: Int) {
 
   fn land(press: PointerEvent) {
     project.end_gesture()
-    @finger = if press.touch or press.pen {
-      Finger { x: press.client_x, y: press.client_y, can_tap: press.time_stamp >= @moving_until }
+    if press.touch or press.pen {
+      can_tap = press.time_stamp >= @moving_until
+      @finger = Finger { x: press.client_x, y: press.client_y, can_tap }
     } else {
-      none
+      @finger = none
+      typing.leave_field()
     }
   }
 
