@@ -9,13 +9,6 @@ It's written in Stet, whose pages are experimental. It has only been tried in Ch
     stet test --thorough --scripts   # needs Chromium and Python too
     stet release                     # writes the site to site/dist
 
-## Open questions
-
-The ticket on lost clicks leaves these open. They're built as they're given here.
-
-- Does a refused number stop a click on any control, or only on Use on all blocks? Only there, since no other control uses the number. So typing `abc` and clicking Right refuses the one and does the other.
-- Should a new breakpoint's width go to the nearest allowed if it's out of range? It's still refused with a message, since it never did go to the nearest.
-
 ## Using it
 
 1. **Drop in blocks.** Drag one from the left into the preview, or click it to add it after the selected block. Double-click a block to change its words or its picture.
@@ -28,7 +21,7 @@ Ctrl+K or ⌘K lists the commands and their keys. The ⋯ menu saves the design 
 ## Clicks, typing and touch
 
 - **One click reaches the control that it was aimed at.** A tooltip never takes it. A number or a name that's been typed takes effect first, as its own step to undo, once the press is let go. A slider or a drag sends it as it begins.
-- **Pixels are a whole number, with or without `px`,** in every field that takes them. One that's out of range goes to the nearest allowed. Anything else, or nothing, is refused with a message, and changes nothing. After Enter it stays in the field, to be put right.
+- **Pixels are a whole number, with or without `px`,** in every field that takes them. One that's out of range goes to the nearest allowed. Anything else, or nothing, is refused with a message, and changes nothing. After Enter it stays in the field, to be put right. A refused number stops only Use on all blocks, and a click on any other control still counts. A new breakpoint's width that's out of range is refused, and doesn't go to the nearest.
 - **Ctrl+Z in a field only ever gives it words that it has had.** In a block's content or the page's title, it undoes the design's last step, which straight after typing is all that was typed in that visit. In any other field it takes back what was typed in that visit, an Enter at a time, and does nothing else. Ctrl+Shift+Z and Ctrl+Y redo.
 - **Scrolling never changes the design.** A finger sets a slider by going along it or tapping it, but not by stopping a panel that's still moving.
 
