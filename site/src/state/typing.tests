@@ -106,3 +106,16 @@ test "what's been typed stays in its field while the press that left it is held"
   tab.pointer_down()
   expect tab.value(field) == typed
 }
+
+test "the round arrow clears a number that's just been typed, and each is a step to undo" {
+  tab = open_sample()
+  tab.click("Edit Tablet")
+  tab.type("Gap in pixels", "21")
+  click_by_hand(tab, "Clear Gap")
+  expect stream_of(tab, "gap") == ["64px", "64px", "64px"]
+  expect origin_of(tab, "gap") == "From Desktop"
+  tab.click("Undo")
+  expect stream_of(tab, "gap") == ["64px", "21px", "21px"]
+  tab.click("Undo")
+  expect stream_of(tab, "gap") == ["64px", "32px", "32px"] and tab.is_disabled("Undo")
+}

@@ -1,5 +1,5 @@
 import test_tabs { BrowserTab, css, in_row }
-import ../helpers { enter, open_sample, origin_of, stream_of }
+import ../helpers { enter, open_sample, origin_of, outline_of, stream_of }
 
 with test_tabs
 
@@ -70,4 +70,27 @@ test "a number that Ctrl+Z brings back is sent as a typed one is" {
   enter(tab, "Gap in pixels", "10")
   for key in ["ctrl+z", "tab"] { tab.press(key) }
   expect stream_of(tab, "gap")[2] == "32px" and origin_of(tab, "gap") == "Repeats Tablet"
+}
+
+test "in a field of words, Ctrl+Z undoes the design's last step, even if that added its block" {
+  tab = open_sample()
+  for button in ["Content", "Add Quotations", "Heading"] { tab.click(button) }
+  tab.press("ctrl+z")
+  expect outline_of(tab).size == 8
+  tab.press("ctrl+shift+z")
+  expect outline_of(tab)[1..3] == ["Banner", "Quotations 2"]
+}
+
+test "in a number's field, Ctrl+Z goes back an Enter at a time, and leaves the design alone" {
+  tab = open_sample()
+  tab.click("Lagoon")
+  for number in ["10", "20"] { enter(tab, "Gap in pixels", number) }
+  for expected in ["10", "64", "64"] {
+    tab.press("ctrl+z")
+    expect tab.value("Gap in pixels") == expected and stream_of(tab, "gap")[0] == "20px"
+    expect tab.attribute("Lagoon", "aria-pressed") == "true"
+  }
+
+  tab.press("enter")
+  expect stream_of(tab, "gap")[0] == "64px" and origin_of(tab, "gap") == "Set here"
 }

@@ -1,5 +1,5 @@
 import test_tabs { BrowserTab, css, open_tab, role }
-import ../helpers { enter, origin_of, stream_of }
+import ../helpers { click_by_hand, enter, open_sample, origin_of, stream_of }
 
 with test_tabs
 
@@ -112,4 +112,41 @@ test "a double click removes just one breakpoint, with its overrides" {
   expect stream_of(tab, "gutter") == ["56px", "20px"]
   tab.click("Undo")
   expect stream_of(tab, "gap") == ["64px", "32px", "32px"]
+}
+
+test "Escape closes the editor without what's been typed, and Done keeps it" {
+  tab = open_sample()
+  opener = role(:button, "Change breakpoints")
+  for (field, typed) in [("Name of Phone", "Mobile"), ("Phone goes up to", "500")] {
+    tab.click(opener)
+    tab.type(field, typed)
+    tab.press("escape")
+    expect not tab.is_visible("Done") and tab.is_focused(opener)
+    expect ranges(tab)[2] == "Phone up to 639" and tab.is_disabled("Undo")
+  }
+
+  tab.click(opener)
+  tab.type("Name of Phone", "Mobile")
+  click_by_hand(tab, "Done")
+  expect not tab.is_visible("Done") and ranges(tab)[2] == "Mobile up to 639"
+}
+
+test "breakpoints are added in order of width, until there are six" {
+  tab = open_sample()
+  tab.click("Change breakpoints")
+  enter(tab, "New breakpoint goes up to", "3000")
+  expect tab.texts(role(:alert)) == ["Choose a width from 240 to 2559."]
+  for width in ["1,400px", "800", "400"] { enter(tab, "New breakpoint goes up to", width) }
+  expect ranges(tab) == [
+    "Desktop 1401 and up",
+    "1400px 1024–1400",
+    "Tablet 801–1023",
+    "800px 640–800",
+    "Phone 401–639",
+    "400px up to 400",
+  ]
+
+  expect tab.is_visible("Editing 400px")
+  enter(tab, "New breakpoint goes up to", "300")
+  expect tab.texts(role(:alert)) == ["A page can have up to 6 breakpoints."]
 }

@@ -1,6 +1,6 @@
 import json
 import test_tabs { BrowserTab, css, open_tab, role, wait }
-import ../helpers { last_toast, open_page }
+import ../helpers { enter, last_toast, open_page, open_sample }
 import ../rules/blocks { Content, Item }
 import ../rules/kinds { Kind }
 import ../rules/sample
@@ -30,6 +30,23 @@ test "a repeat is listed as left out, and isn't in the file that's downloaded" {
   expect tablet.contains(".features-3 \{\n    --columns: 2;")
   expect phone.contains(".features-3 \{\n    padding-inline: 20px;\n    --heading-size: 32px;\n  }")
   expect (tablet + phone).lines().count(line => line.ends_with(";")) == 36
+}
+
+fn download(tab: BrowserTab) -> Text {
+  click_all(tab, ["Export", "Download index.html", "Close"])
+  tab.downloads().last()?.text() else panic("nothing was downloaded")
+}
+
+test "an override adds just its own line to the file, and clearing it gives the first file back" {
+  tab = open_sample()
+  first = download(tab)
+  tab.click("Edit Phone")
+  enter(tab, "Gap in pixels", "10")
+  second = download(tab)
+  expect first.size == 11_546 and second.size == 11_563
+  expect second.replace("    --gap: 10px;\n", "") == first
+  tab.click("Clear Gap")
+  expect download(tab) == first
 }
 
 test "the dialog shows the rules and the file, and closes" {
