@@ -1,5 +1,5 @@
 import test_tabs { BoundingBox, css, open_blank_tab, open_tab, wait }
-import ./helpers { columns_of, point_at_middle, stream_of }
+import ./helpers/editor { columns_of, point_at_middle, stream_of }
 
 with test_tabs
 

@@ -1,19 +1,13 @@
-import ../helpers { read_back }
-import ../rules/blocks { Content }
+import ../helpers/designs { new_page }
+import ../helpers/style_rules { read_back }
 import ../rules/cascade { Edge }
 import ../rules/design { Design }
 import ../rules/kinds { Kind }
 import ../rules/names { Name }
 import ../rules/settings { Setting }
 
-fn page_of(kinds: [Kind]) -> Design {
-  var design = Design()
-  for kind in kinds { _ = design.insert(design.blocks.size, kind, Content {}) }
-  design
-}
-
 test "only real differences are written, and a breakpoint with none has no query" {
-  var design = page_of([:invitation])
+  var design = new_page([:invitation])
   block = copy design.blocks[0]
   design.cascade.set(block.slot(:padding), 1, 88)
   design.cascade.set(block.slot(:gutter), 2, 56)
@@ -78,7 +72,7 @@ test "after any edits, the text gives the design's values on both sides of each 
   kind: Kind,
   steps: List<Step>,
 ) {
-  var design = page_of([kind, :banner])
+  var design = new_page([kind, :banner])
   for step in steps { take_step(edit design, step) }
   css = layout_rules(design, :media)
   for breakpoint in design.cascade.breakpoints {

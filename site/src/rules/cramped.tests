@@ -1,4 +1,4 @@
-import ../helpers { new_page, warnings }
+import ../helpers/designs { new_page, warnings }
 import ./blocks { Content }
 import ./names
 import ./sample

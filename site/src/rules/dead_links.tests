@@ -1,7 +1,7 @@
 import html { tokens }
 import ../export/standalone
 import ../export/styles
-import ../helpers { read_back }
+import ../helpers/style_rules { read_back }
 import ./blocks { Content, Item }
 import ./kinds { Kind }
 import ./sample
@@ -65,7 +65,7 @@ fn links_in(page: Str) -> List<Written> {
         open = Written { section, is_in_menu: tag.get("class") != "action", href }
       }
       :text(words) => if open.take() is some(link) {
-        // Only Pricing's plans repeat a link, since `page_of` numbers a menu's words.
+        // Only Pricing's plans repeat a link, since `page_with_links` numbers a menu's words.
         worded = Written { ..link, words }
         if not found.has(worded) { found.push(worded) }
       }
@@ -102,9 +102,9 @@ fn found_by_visitors(design: Design) -> List<(Text, Text, List<Size>)> {
 }
 
 type Aim = blank | hash | words | top | gone | site | block(u8) | first_block | last_block
-data LinkSketch { has_words: Bool, aim: Aim }
+data Link { has_words: Bool, aim: Aim }
 data Toggle { is_for_links: Bool, at: u8, is_hidden: Bool }
-data Sketch { kind: Kind, button: LinkSketch, items: List<LinkSketch>, toggles: List<Toggle> }
+data BlockLinks { kind: Kind, button: Link, items: List<Link>, toggles: List<Toggle> }
 
 fn Aim.typed(self, page: [Block]) -> Text {
   match self {
@@ -121,23 +121,23 @@ fn Aim.typed(self, page: [Block]) -> Text {
 }
 
 // Every kind gets a button and items, even if it doesn't use them, as in a design from a file.
-fn page_of(sketches: [Sketch]) -> Design {
+fn page_with_links(page_links: [BlockLinks]) -> Design {
   var design = Design()
-  for sketch in reverse sketches { _ = design.insert(0, sketch.kind, Content {}) }
+  for wanted in reverse page_links { _ = design.insert(0, wanted.kind, Content {}) }
   page = copy design.blocks
-  for position, sketch in sketches {
+  for position, wanted in page_links {
     var content = Content {
-      button: if sketch.button.has_words { "Go" } else { " " },
-      link: sketch.button.aim.typed(page),
+      button: if wanted.button.has_words { "Go" } else { " " },
+      link: wanted.button.aim.typed(page),
     }
 
-    for i, item in sketch.items {
+    for i, item in wanted.items {
       title = if item.has_words { "Link {i}" } else { " " }
       content.items.push(Item { title, text: item.aim.typed(page) })
     }
 
     design.set_content(page[position].id, content)
-    for toggle in sketch.toggles {
+    for toggle in wanted.toggles {
       slot = page[position].slot(if toggle.is_for_links { :links } else { :visibility })
       design.cascade.set(
         slot,
@@ -151,9 +151,9 @@ fn page_of(sketches: [Sketch]) -> Design {
 }
 
 test "the list has just what visitors would find dead in the file, in its order" (
-  sketches: List<Sketch>,
+  page_links: List<BlockLinks>,
 ) {
-  design = page_of(sketches)
+  design = page_with_links(page_links)
   listed = find(design).map(link => {
     block = design.blocks[link.position]
     hidden_on: List<Size> = if link.reason is :hidden(_, breakpoints) { breakpoints } else { [] }

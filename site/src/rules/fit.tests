@@ -1,4 +1,4 @@
-import ../helpers { Sketch, added_to, new_page, page_of, warnings }
+import ../helpers/designs { BlockLayout, added_to, new_page, page_with_layouts, warnings }
 import ./blocks { Content }
 import ./kinds { Kind }
 import ./sample
@@ -175,13 +175,13 @@ fn model_fit(edit design: Design, asked: [Block]) -> Outcome {
 
 test "the warnings and Fit agree with a plain model" (
   edges: List<u16>,
-  sketches: List<Sketch>,
+  layouts: List<BlockLayout>,
   only: u8?,
 ) {
-  var design = page_of(edges, sketches)
+  var design = page_with_layouts(edges, layouts)
   expect warnings(design) == model_warnings(design)
 
-  id = only.map(it => Int(it) % (sketches.size + 1))
+  id = only.map(it => Int(it) % (layouts.size + 1))
   scope: Scope = if id is some(chosen) { :block(chosen) } else { :page }
   var model = copy design
   outcome = model_fit(edit model, design.blocks.filter(it => id is none or id == it.id))

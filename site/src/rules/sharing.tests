@@ -1,4 +1,4 @@
-import ../helpers { Sketch, added_to, new_page, page_of }
+import ../helpers/designs { BlockLayout, added_to, new_page, page_with_layouts }
 import ./kinds { Kind }
 
 test "only the blocks that have the setting get it" {
@@ -55,12 +55,12 @@ fn model_use(edit design: Design, selected: Block, setting: Setting, at: Size) -
 
 test "using each of a block's settings in turn agrees with a plain model" (
   edges: List<u16>,
-  first: Sketch,
-  more: List<Sketch>,
+  first: BlockLayout,
+  more: List<BlockLayout>,
   place: u8,
   breakpoint: u8,
 ) {
-  var design = page_of(edges, [first] + more)
+  var design = page_with_layouts(edges, [first] + more)
   var model = copy design
   selected = copy design.blocks[Int(place) % design.blocks.size]
   at = Int(breakpoint) % design.cascade.count()

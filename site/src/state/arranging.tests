@@ -1,6 +1,6 @@
 import json
 import test_tabs { css, open_tab }
-import ../helpers { outline_of, stream_of }
+import ../helpers/editor { outline_of, stream_of }
 import ../rules/design { Design }
 
 with test_tabs

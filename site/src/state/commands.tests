@@ -1,5 +1,5 @@
 import test_tabs { css, open_tab }
-import ../helpers { enter, outline_of }
+import ../helpers/editor { enter, outline_of }
 
 with test_tabs
 

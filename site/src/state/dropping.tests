@@ -1,5 +1,5 @@
 import test_tabs { BrowserTab, css, open_tab }
-import ../helpers { outline_of }
+import ../helpers/editor { outline_of }
 
 with test_tabs
 

@@ -1,5 +1,5 @@
 import test_tabs { css, open_tab }
-import ../helpers { outline_of, stream_of }
+import ../helpers/editor { outline_of, stream_of }
 import ../rules/sample
 
 with test_tabs

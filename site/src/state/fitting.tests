@@ -1,5 +1,5 @@
 import test_tabs { css, open_tab }
-import ../helpers { cramped_settings, enter, last_toast, open_page, origin_of, stream_of }
+import ../helpers/editor { cramped_settings, enter, last_toast, open_page, origin_of, stream_of }
 
 with test_tabs
 

@@ -1,5 +1,7 @@
 import test_tabs { BrowserTab, css, open_blank_tab, open_tab, wait }
-import ../helpers { click_by_hand, enter, last_toast, open_page, open_sample, origin_of, stream_of }
+import ../helpers/editor {
+  click_by_hand, enter, last_toast, open_page, open_sample, origin_of, stream_of,
+}
 import ../rules/kinds { Kind }
 
 with test_tabs

@@ -1,5 +1,5 @@
 import test_tabs { BrowserTab, css, open_tab }
-import ../helpers { click_by_hand, cramped_settings, open_sample, origin_of, stream_of }
+import ../helpers/editor { click_by_hand, cramped_settings, open_sample, origin_of, stream_of }
 
 with test_tabs
 

@@ -1,5 +1,5 @@
 import test_tabs { BrowserTab, css, in_row }
-import ../helpers { enter, open_sample, origin_of, outline_of, stream_of }
+import ../helpers/editor { enter, open_sample, origin_of, outline_of, stream_of }
 
 with test_tabs
 

@@ -1,5 +1,5 @@
 import test_tabs { becomes_true, css, in_row, open_tab }
-import ../helpers { open_sample }
+import ../helpers/editor { open_sample }
 
 with test_tabs
 

@@ -1,6 +1,6 @@
 import json
 import test_tabs { BrowserTab, css, open_tab, role, wait }
-import ../helpers { enter, last_toast, open_page, open_sample }
+import ../helpers/editor { enter, last_toast, open_page, open_sample }
 import ../rules/blocks { Content, Item }
 import ../rules/kinds { Kind }
 import ../rules/sample

@@ -1,5 +1,5 @@
 import test_tabs { BrowserTab, css, open_tab, role, wait }
-import ../helpers {
+import ../helpers/editor {
   click_by_hand, columns_of, cramped_settings, enter, open_page, open_sample, origin_of, stream_of,
 }
 

@@ -1,5 +1,5 @@
 import test_tabs { css, open_tab }
-import ../helpers { enter, open_page }
+import ../helpers/editor { enter, open_page }
 
 with test_tabs
 

@@ -1,5 +1,5 @@
 import test_tabs { css, open_tab, wait }
-import ../helpers { columns_of, enter, last_toast, open_sample }
+import ../helpers/editor { columns_of, enter, last_toast, open_sample }
 
 with test_tabs
 

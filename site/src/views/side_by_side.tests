@@ -1,5 +1,5 @@
 import test_tabs { css, open_tab }
-import ../helpers { columns_of }
+import ../helpers/editor { columns_of }
 
 with test_tabs
 

@@ -1,5 +1,5 @@
-import test_tabs { BrowserTab, css, open_blank_tab }
-import ../helpers { origin_of, stream_of }
+import test_tabs { BrowserTab, open_blank_tab }
+import ../helpers/editor { origin_of, stream_of }
 
 with test_tabs
 

@@ -1,6 +1,6 @@
 import random
 import test_tabs { BrowserTab, css, open_tab }
-import ../helpers { enter, origin_of, stream_of }
+import ../helpers/editor { enter, origin_of, stream_of }
 
 with test_tabs
 
