@@ -1,5 +1,7 @@
-import test_tabs { BoundingBox, css, open_blank_tab, open_tab, wait }
-import ./helpers/editor { columns_of, point_at_middle, stream_of }
+import test_tabs { BoundingBox, css, open_tab, wait }
+import ./helpers/editor {
+  click_all, columns_of, open_in_window, open_on_touch_screen, point_at_middle, stream_of,
+}
 
 with test_tabs
 
@@ -15,12 +17,8 @@ test "the sample is laid out differently at each breakpoint" {
 }
 
 test "the editor fits a phone, and works there" {
-  tab = open_tab("/")
-  tab.resize(390, 800)
-  for button in ["Whole page", "Select Feature row", "Selected block", "Columns: 2"] {
-    tab.click(button)
-  }
-
+  tab = open_in_window(390, 800)
+  click_all(tab, ["Whole page", "Select Feature row", "Selected block", "Columns: 2"])
   expect columns_of(tab, ".features .tile") == 2
   expect not tab.overflows_horizontally(css("html, .top-bar, .inspector"))
 }
@@ -63,9 +61,7 @@ test "what's typed in any field is kept, whatever interrupts it" {
 }
 
 test "a number that's just been typed is kept through any drag with a finger" {
-  tab = open_blank_tab()
-  tab.add_touch_screen()
-  tab.visit("/")
+  tab = open_on_touch_screen()
   tab.click("Edit Phone")
   tab.type("Gap in pixels", "12")
   (grip, goal) = each(
@@ -77,7 +73,7 @@ test "a number that's just been typed is kept through any drag with a finger" {
   wait(1s)
   tab.finger_move(goal, 10.0, 10.0)
   tab.finger_up()
-  for button in ["Select Banner", "Edit Phone"] { tab.click(button) }
+  click_all(tab, ["Select Banner", "Edit Phone"])
   expect stream_of(tab, "gap") == ["64px", "32px", "12px"]
 }
 
@@ -89,10 +85,9 @@ fn overlap(a: BoundingBox, b: BoundingBox) -> BoundingBox {
 
 test "the pointer reaches every control that any tooltip lies over" {
   set_time_limit(2m)
-  tab = open_tab("/")
-  tab.resize(1440, 1500)
+  tab = open_in_window(1440, 1500)
   tab.set_frame_rate(10)
-  for button in ["Edit Phone", "Select Pricing", each("Layout", "Content")] { tab.click(button) }
+  click_all(tab, ["Edit Phone", "Select Pricing", each("Layout", "Content")])
   controls = tab.bounding_boxes(css("button, input, textarea"))
   var covered = 0
   for owner in tab.bounding_boxes(css("[data-tip]:not(:disabled)")) {

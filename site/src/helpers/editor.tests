@@ -1,13 +1,20 @@
 // Opens the editor in a test's browser, works its controls, and reads what it shows.
 import json
-import test_tabs { BoundingBox, BrowserTab, css, open_tab, wait }
+import test_tabs { BoundingBox, BrowserTab, css, open_blank_tab, open_tab, wait }
 import ../rules/kinds { Kind }
 import ./designs { new_page }
 
-// The sample with its Banner selected, in a window that shows Heading size without scrolling.
-pub fn open_sample() -> BrowserTab {
+// Opens the editor in a window of this size. At 1440 by 900, the Banner's Heading size is in sight.
+pub fn open_in_window(width: Int, height: Int) -> BrowserTab {
   tab = open_tab("/")
-  tab.resize(1440, 900)
+  tab.resize(width, height)
+  tab
+}
+
+pub fn open_on_touch_screen() -> BrowserTab {
+  tab = open_blank_tab()
+  tab.add_touch_screen()
+  tab.visit("/")
   tab
 }
 
@@ -17,6 +24,10 @@ pub fn open_page(added: [Kind]) -> BrowserTab {
   tab.store(:local, "design", json.encode(new_page(added)))
   tab.click("Select {added[0].label}")
   tab
+}
+
+pub fn click_all(tab: BrowserTab, targets: [Str]) {
+  for target in targets { tab.click(target) }
 }
 
 pub fn enter(tab: BrowserTab, field: Str, text: Str) {

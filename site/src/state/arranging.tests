@@ -1,6 +1,6 @@
 import json
 import test_tabs { css, open_tab }
-import ../helpers/editor { outline_of, stream_of }
+import ../helpers/editor { click_all, outline_of, stream_of }
 import ../rules/design { Design }
 
 with test_tabs
@@ -29,7 +29,7 @@ test "a design that has run out of ids refuses another block, and says so" {
   saved = json.encode(Design()).replace(`"next_id":1`, `"next_id":9223372036854775806`)
   tab.add_file("worn.json", "application/json", saved)
   tab.type(css("input[type=file]"), "worn.json")
-  for button in ["Replace", "Add Banner", each("Add Footer", "Duplicate")] { tab.click(button) }
+  click_all(tab, ["Replace", "Add Banner", each("Add Footer", "Duplicate")])
   expect tab.is_visible("This design can't take any more blocks.")
   tab.reload()
   expect outline_of(tab) == ["Banner"]

@@ -1,5 +1,5 @@
 import test_tabs { css, open_tab }
-import ../helpers/editor { outline_of, stream_of }
+import ../helpers/editor { click_all, outline_of, stream_of }
 import ../rules/sample
 
 with test_tabs
@@ -7,10 +7,7 @@ with test_tabs
 test "a design that was saved to a file opens again, after a blank page has replaced it" {
   tab = open_tab("/")
   tab.type("Gap", "100")
-  for button in ["More", "Save the design to a file", "More", "Start a blank page", "Replace"] {
-    tab.click(button)
-  }
-
+  click_all(tab, ["More", "Save the design to a file", "More", "Start a blank page", "Replace"])
   expect tab.is_visible("This page is empty. Drop in a banner to begin.")
   tab.add_file("mine.json", "application/json", tab.downloads()[0].body)
   tab.type(css("input[type=file]"), "mine.json")
@@ -22,28 +19,25 @@ test "the page stays if the file is wrong, or if the person changes their mind" 
   tab.add_file("other.json", "application/json", `{"title": "Hi"}`)
   tab.type(css("input[type=file]"), "other.json")
   expect tab.is_visible("other.json isn't a design that Downstream saved.")
-  for button in ["More", "Start a blank page", "Cancel"] { tab.click(button) }
+  click_all(tab, ["More", "Start a blank page", "Cancel"])
   expect outline_of(tab).size == 8 and tab.is_disabled("Undo")
 }
 
 test "a page with a title but no blocks isn't replaced without asking" {
   tab = open_tab("/")
-  for button in ["More", "Start a blank page", "Replace"] { tab.click(button) }
+  click_all(tab, ["More", "Start a blank page", "Replace"])
   tab.type("Title in the browser's tab", "Mine")
-  for button in ["More", "Start from the sample"] { tab.click(button) }
+  click_all(tab, ["More", "Start from the sample"])
   expect tab.value("Title in the browser's tab") == "Mine" and tab.is_visible("Replace your page?")
 }
 
 test "any change to a blank page is asked about, however the page is replaced" {
   tab = open_tab("/")
-  for button in ["More", "Start a blank page", "Replace", "Change breakpoints"] {
-    tab.click(button)
-  }
-
+  click_all(tab, ["More", "Start a blank page", "Replace", "Change breakpoints"])
   tab.click(each("Lagoon", "Typed", "Add", "Remove Phone", "Add Footer"))
   made = tab.stored(:local, "design")
   for choice in ["Start a blank page", "Start from the sample"] {
-    for button in ["More", choice, "Cancel"] { tab.click(button) }
+    click_all(tab, ["More", choice, "Cancel"])
   }
 
   tab.add_file("sample.json", "application/json", json.encode(sample.page()))
@@ -54,7 +48,7 @@ test "any change to a blank page is asked about, however the page is replaced" {
 
 test "a file with two Desktops is refused, unless it's of the first version, which is mended" {
   tab = open_tab("/")
-  for button in ["More", "Save the design to a file"] { tab.click(button) }
+  click_all(tab, ["More", "Save the design to a file"])
   twins = tab.downloads()[0].text().replace(`"Tablet"`, `"Desktop"`)
   tab.add_file("new.json", "application/json", twins)
   tab.type(css("input[type=file]"), "new.json")
@@ -75,7 +69,7 @@ test "a page that a later version saved can be got back after an edit to the sam
   tab.store(:local, "design", later)
   tab.reload()
   expect tab.has_text(css(".top-bar"), "couldn't be read")
-  for button in ["Lagoon", "More", "Save the unreadable page to a file"] { tab.click(button) }
+  click_all(tab, ["Lagoon", "More", "Save the unreadable page to a file"])
   expect tab.downloads()[0].text() == later
 }
 
@@ -90,13 +84,13 @@ test "text that can't be read can always go to a file, whatever has been done si
     if step == "reload" { tab.reload() } else { tab.click("Add Footer") }
   }
 
-  for button in ["More", "Save the unreadable page to a file"] { tab.click(button) }
+  click_all(tab, ["More", "Save the unreadable page to a file"])
   expect tab.downloads()[0].text() == damaged
 }
 
 test "a blank page takes a dropped block, and exports with no queries" {
   tab = open_tab("/")
-  for button in ["More", "Start a blank page", "Replace"] { tab.click(button) }
+  click_all(tab, ["More", "Start a blank page", "Replace"])
   tab.drag("Add Banner", css(".blank"))
   expect outline_of(tab) == ["Banner"]
   tab.click("Export")

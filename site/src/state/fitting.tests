@@ -1,5 +1,7 @@
 import test_tabs { css, open_tab }
-import ../helpers/editor { cramped_settings, enter, last_toast, open_page, origin_of, stream_of }
+import ../helpers/editor {
+  click_all, cramped_settings, enter, last_toast, open_page, origin_of, stream_of,
+}
 
 with test_tabs
 
@@ -29,21 +31,21 @@ test "Fit block fits just that block, from any breakpoint, in one step" {
 
 test "after a longer heading, Fit adds only Phone's size, and Tablet's button mends that one" {
   tab = open_page([:banner])
-  for button in ["Fit block", "Content"] { tab.click(button) }
+  click_all(tab, ["Fit block", "Content"])
   tab.type("Heading", "Better conversations")
   tab.click("Fit block")
   expect last_toast(tab) == "Added 1 override. 2 settings are still cramped."
-  for button in ["Layout", "Edit Tablet", "Set to 29px: Heading size"] { tab.click(button) }
+  click_all(tab, ["Layout", "Edit Tablet", "Set to 29px: Heading size"])
   expect stream_of(tab, "heading_size") == ["68px", "29px", "34px"]
 }
 
 test "her own override stays cramped, and is left out of the export once it's a repeat" {
   tab = open_page([:features])
-  for button in ["Edit Phone", "Columns: 2", "Fit block"] { tab.click(button) }
+  click_all(tab, ["Edit Phone", "Columns: 2", "Fit block"])
   expect last_toast(tab) == "Added 3 overrides. 1 setting is still cramped."
   expect cramped_settings(tab) == ["Cramped at 320px. The limit is 1."]
   expect origin_of(tab, "columns") == "Repeats Tablet"
-  for button in ["Export", "Overrides"] { tab.click(button) }
+  click_all(tab, ["Export", "Overrides"])
   expect tab.texts(css(".stats dd"))[..2] == ["3", "1"]
   expect tab.texts(css(".overrides tbody tr")).has("Phone Feature row Columns 2 → 2 Left out")
 }

@@ -1,6 +1,7 @@
-import test_tabs { BrowserTab, css, open_blank_tab, open_tab, wait }
+import test_tabs { BrowserTab, css, wait }
 import ../helpers/editor {
-  click_by_hand, enter, last_toast, open_page, open_sample, origin_of, stream_of,
+  click_all, click_by_hand, enter, last_toast, open_in_window, open_on_touch_screen, open_page,
+  origin_of, stream_of,
 }
 import ../rules/kinds { Kind }
 
@@ -42,9 +43,9 @@ test "Top and bottom goes to all eight blocks on Phone alone, in one step" {
 
 test "a value that's used on Tablet flows to Phone, unless that overrides it" {
   tab = open_page([:banner, :features, :quotes])
-  for button in ["Select Quotations", "Edit Phone"] { tab.click(button) }
+  click_all(tab, ["Select Quotations", "Edit Phone"])
   enter(tab, "Sides in pixels", "16")
-  for button in ["Select Feature row", "Edit Tablet"] { tab.click(button) }
+  click_all(tab, ["Select Feature row", "Edit Tablet"])
   enter(tab, "Sides in pixels", "32")
   expect use_on_all(tab, "Sides") == "Sides on Tablet: changed 2 blocks."
   tab.click("Edit Phone")
@@ -54,7 +55,7 @@ test "a value that's used on Tablet flows to Phone, unless that overrides it" {
 
 test "an inherited value goes only to blocks that differ, and a second press is no step" {
   tab = open_page([:navigation, :features, :quotes, :invitation])
-  for button in ["Select Feature row", "Edit Phone"] { tab.click(button) }
+  click_all(tab, ["Select Feature row", "Edit Phone"])
   expect use_on_all(tab, "Text size") == "Text size on Phone: changed 1 block."
   expect use_on_all(tab, "Text size") == "Text size on Phone: changed no blocks."
   for block in ["Navigation", "Feature row", "Quotations"] {
@@ -68,12 +69,9 @@ test "an inherited value goes only to blocks that differ, and a second press is 
 
 test "Columns goes to a hidden block too, but not to those that have none" {
   tab = open_page([:navigation, :banner, :features, :pricing, :footer])
-  for button in ["Edit Phone", "Select Pricing", "Visibility: Hidden", "Select Banner"] {
-    tab.click(button)
-  }
-
+  click_all(tab, ["Edit Phone", "Select Pricing", "Visibility: Hidden", "Select Banner"])
   expect tab.count(css("#setting-columns .cramped")) == 1
-  for button in ["Select Feature row", "Columns: 1"] { tab.click(button) }
+  click_all(tab, ["Select Feature row", "Columns: 1"])
   expect use_on_all(tab, "Columns") == "Columns on Phone: changed 2 blocks."
   expect look_at(tab, "Pricing", "columns") == "3 3 1, Set here"
   expect stream_of(tab, "visibility") == ["Shown", "Shown", "Hidden"]
@@ -124,8 +122,7 @@ test "every setting has the button, which the keyboard reaches from the setting'
 }
 
 test "the button adds no height, and stays put as the round arrow comes and goes" {
-  tab = open_tab("/")
-  tab.resize(each(1280, 320), 1600)
+  tab = open_in_window(each(1280, 320), 1600)
   place = tab.bounding_box("Use on all blocks: Gap")
   tab.type("Gap", "60")
   expect tab.bounding_box("Use on all blocks: Gap") == place
@@ -151,9 +148,7 @@ test "a press counts even if the number that it sends moves the button" {
 }
 
 test "a tap counts a typed number too, which is a step of its own to undo" {
-  tab = open_blank_tab()
-  tab.add_touch_screen()
-  tab.visit("/")
+  tab = open_on_touch_screen()
   tab.type("Gap in pixels", "12")
   tab.tap("Use on all blocks: Gap")
   expect last_toast(tab) == "Gap on Desktop: changed 6 blocks."
@@ -163,8 +158,7 @@ test "a tap counts a typed number too, which is a step of its own to undo" {
 }
 
 test "its toasts leave the inspector and Undo clear, and later ones are back in their corner" {
-  tab = open_tab("/")
-  tab.resize(each(1000, 390), 768)
+  tab = open_in_window(each(1000, 390), 768)
   for setting in ["Top and bottom", "Sides", "Heading size"] { _ = use_on_all(tab, setting) }
   wait(1s)
   (inspector, undo) = (tab.bounding_box(css(".inspector")), tab.bounding_box("Undo"))
@@ -182,7 +176,7 @@ fn heading_sizes(tab: BrowserTab) -> List<Text> {
 }
 
 test "a number with px after it goes to all blocks, as does the nearest to one that's too large" {
-  tab = open_sample()
+  tab = open_in_window(1440, 900)
   (typed, size) = each(("36px", "36px"), ("999", "96px"))
   tab.type("Heading size in pixels", typed)
   click_by_hand(tab, "Use on all blocks: Heading size")
@@ -195,7 +189,7 @@ test "a number with px after it goes to all blocks, as does the nearest to one t
 }
 
 test "a press whose number is refused changes no block" {
-  tab = open_sample()
+  tab = open_in_window(1440, 900)
   tab.type("Heading size in pixels", each("48.5", "abc", ""))
   click_by_hand(tab, "Use on all blocks: Heading size")
   expect tab.is_disabled("Undo") and tab.value("Heading size in pixels") == "68"

@@ -1,5 +1,5 @@
 import test_tabs { css, open_blank_tab, open_tab }
-import ../helpers/editor { outline_of, stream_of }
+import ../helpers/editor { click_all, outline_of, stream_of }
 
 with test_tabs
 
@@ -23,7 +23,7 @@ test "a whole slide is one step to undo, and the next slide is another" {
 test "a held arrow key doesn't push a deleted block out of Undo's reach" {
   set_time_limit(2m)
   tab = open_tab("/")
-  for button in ["Delete from every width", "Select Pricing"] { tab.click(button) }
+  click_all(tab, ["Delete from every width", "Select Pricing"])
   tab.type("Top and bottom", "0")
   tab.key_down("right")
   for _ in 1..200 { tab.key_repeat("right") }
@@ -78,7 +78,7 @@ test "a tab that missed another's save doesn't save over it" {
 test "a tab whose save failed doesn't go on to erase what another tab has saved" {
   first = open_tab("/")
   first.set_storage_full(true)
-  for button in ["Lagoon", "Orchid", "Undo"] { first.click(button) }
+  click_all(first, ["Lagoon", "Orchid", "Undo"])
   first.set_storage_full(false)
   second = open_tab("/")
   second.click("Add Footer")
@@ -94,7 +94,7 @@ test "the browser asks before leaving, just when there's work that isn't saved" 
   tab.click("Add Footer")
   is_full = each(true, false)
   tab.set_storage_full(is_full)
-  for button in ["Add Footer", "More", "Save the design to a file"] { tab.click(button) }
+  click_all(tab, ["Add Footer", "More", "Save the design to a file"])
   expect tab.downloads()[0].text().contains(`"next_id":11`)
   tab.reload()
   expect outline_of(tab).size == if is_full { 8 } else { 10 }

@@ -1,10 +1,12 @@
-import test_tabs { BrowserTab, css, open_tab }
-import ../helpers/editor { click_by_hand, cramped_settings, open_sample, origin_of, stream_of }
+import test_tabs { BrowserTab, css }
+import ../helpers/editor {
+  click_all, click_by_hand, cramped_settings, open_in_window, origin_of, stream_of,
+}
 
 with test_tabs
 
 test "a click counts though the number that it sends brings a warning, and is the later step" {
-  tab = open_sample()
+  tab = open_in_window(1440, 900)
   tab.click("Edit Phone")
   tab.scroll_by(css(".inspector"), 0.0, 200.0)
   tab.type("Sides in pixels", "30")
@@ -16,12 +18,8 @@ test "a click counts though the number that it sends brings a warning, and is th
 }
 
 test "a click counts though the number that it sends ends a warning" {
-  tab = open_tab("/")
-  tab.resize(1920, 1080)
-  for button in ["More", "Start a blank page", "Replace", "Add Feature row", "Edit Phone"] {
-    tab.click(button)
-  }
-
+  tab = open_in_window(1920, 1080)
+  click_all(tab, ["More", "Start a blank page", "Replace", "Add Feature row", "Edit Phone"])
   tab.scroll_by(css(".inspector"), 0.0, 20.0)
   tab.type("Heading size in pixels", "20")
   click_by_hand(tab, "Alignment: Center")
@@ -62,11 +60,10 @@ test "a click or a tap straight after typing does just what it would after Enter
     ("Name of Desktop", "Very large monitors", "Edit Tablet"),
   )
   is_tap = each(false, true)
-  tab = open_tab("/")
-  tab.resize(1440, 1400)
+  tab = open_in_window(1440, 1400)
   [with_enter, without] = [true, false].map(has_enter => {
     tab.reload()
-    for button in ["Edit Phone", "Change breakpoints"] { tab.click(button) }
+    click_all(tab, ["Edit Phone", "Change breakpoints"])
     tab.type(field, typed)
     if has_enter { tab.press("enter") }
     if is_tap { tap_by_hand(tab, target) } else { click_by_hand(tab, target) }
@@ -77,7 +74,7 @@ test "a click or a tap straight after typing does just what it would after Enter
 }
 
 test "a warning's button counts even if the number that it sends ends the warning" {
-  tab = open_sample()
+  tab = open_in_window(1440, 900)
   tab.click("Edit Phone")
   tab.type("Sides", "30")
   tab.type("Sides in pixels", "10")
@@ -88,7 +85,7 @@ test "a warning's button counts even if the number that it sends ends the warnin
 }
 
 test "a press that's dragged off its button sends the number, and does nothing else" {
-  tab = open_sample()
+  tab = open_in_window(1440, 900)
   tab.type("Gap in pixels", "12")
   tab.hover("Columns: 1")
   tab.pointer_down()
@@ -98,7 +95,7 @@ test "a press that's dragged off its button sends the number, and does nothing e
 }
 
 test "what's been typed stays in its field while the press that left it is held" {
-  tab = open_sample()
+  tab = open_in_window(1440, 900)
   tab.click("Change breakpoints")
   (field, typed) = each(("Gap in pixels", "12"), ("Name of Tablet", "Pad"))
   tab.type(field, typed)
@@ -108,7 +105,7 @@ test "what's been typed stays in its field while the press that left it is held"
 }
 
 test "the round arrow clears a number that's just been typed, and each is a step to undo" {
-  tab = open_sample()
+  tab = open_in_window(1440, 900)
   tab.click("Edit Tablet")
   tab.type("Gap in pixels", "21")
   click_by_hand(tab, "Clear Gap")

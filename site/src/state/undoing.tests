@@ -1,5 +1,5 @@
 import test_tabs { BrowserTab, css, in_row }
-import ../helpers/editor { enter, open_sample, origin_of, outline_of, stream_of }
+import ../helpers/editor { click_all, enter, open_in_window, origin_of, outline_of, stream_of }
 
 with test_tabs
 
@@ -20,8 +20,8 @@ test "wherever Undo and Redo are pressed, the page and its fields only get words
     ("Phone goes up to", "Edit Phone"),
     ("New breakpoint goes up to", "Edit Phone"),
   )
-  tab = open_sample()
-  for opener in ["Select Pricing", "Content", "Change breakpoints"] { tab.click(opener) }
+  tab = open_in_window(1440, 900)
+  click_all(tab, ["Select Pricing", "Content", "Change breakpoints"])
   var had = [words_of(tab, field)].list()
   for key in ["ctrl+a", "backspace"] { tab.press_in(field, key) }
   had.push(words_of(tab, field))
@@ -45,8 +45,8 @@ test "in any field, Ctrl+Z takes back what's just been typed, and its redo bring
     ("Change breakpoints", "Name of Phone"),
     ("Change breakpoints", "New breakpoint's name"),
   )
-  tab = open_sample()
-  for button in ["Lagoon", opener] { tab.click(button) }
+  tab = open_in_window(1440, 900)
+  click_all(tab, ["Lagoon", opener])
   before = tab.value(field)
   for key in ["ctrl+end", "1", "2"] { tab.press_in(field, key) }
   for redo in ["ctrl+shift+z", "ctrl+y"] {
@@ -58,14 +58,14 @@ test "in any field, Ctrl+Z takes back what's just been typed, and its redo bring
 }
 
 test "typing goes on from the same place after Ctrl+Z" {
-  tab = open_sample()
+  tab = open_in_window(1440, 900)
   tab.click("Content")
   for key in ["home", "right", "x", "ctrl+z", "h"] { tab.press_in("Button", key) }
   expect tab.value("Button") == "Thry it for 60 nights"
 }
 
 test "a number that Ctrl+Z brings back is sent as a typed one is" {
-  tab = open_sample()
+  tab = open_in_window(1440, 900)
   tab.click("Edit Phone")
   enter(tab, "Gap in pixels", "10")
   for key in ["ctrl+z", "tab"] { tab.press(key) }
@@ -73,8 +73,8 @@ test "a number that Ctrl+Z brings back is sent as a typed one is" {
 }
 
 test "in a field of words, Ctrl+Z undoes the design's last step, even if that added its block" {
-  tab = open_sample()
-  for button in ["Content", "Add Quotations", "Heading"] { tab.click(button) }
+  tab = open_in_window(1440, 900)
+  click_all(tab, ["Content", "Add Quotations", "Heading"])
   tab.press("ctrl+z")
   expect outline_of(tab).size == 8
   tab.press("ctrl+shift+z")
@@ -82,7 +82,7 @@ test "in a field of words, Ctrl+Z undoes the design's last step, even if that ad
 }
 
 test "in a number's field, Ctrl+Z goes back an Enter at a time, and leaves the design alone" {
-  tab = open_sample()
+  tab = open_in_window(1440, 900)
   tab.click("Lagoon")
   for number in ["10", "20"] { enter(tab, "Gap in pixels", number) }
   for expected in ["10", "64", "64"] {

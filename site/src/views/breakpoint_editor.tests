@@ -1,5 +1,5 @@
 import test_tabs { BrowserTab, css, open_tab, role }
-import ../helpers/editor { click_by_hand, enter, open_sample, origin_of, stream_of }
+import ../helpers/editor { click_by_hand, enter, open_in_window, origin_of, stream_of }
 
 with test_tabs
 
@@ -115,7 +115,7 @@ test "a double click removes just one breakpoint, with its overrides" {
 }
 
 test "Escape closes the editor without what's been typed, and Done keeps it" {
-  tab = open_sample()
+  tab = open_in_window(1440, 900)
   opener = role(:button, "Change breakpoints")
   for (field, typed) in [("Name of Phone", "Mobile"), ("Phone goes up to", "500")] {
     tab.click(opener)
@@ -132,7 +132,7 @@ test "Escape closes the editor without what's been typed, and Done keeps it" {
 }
 
 test "breakpoints are added in order of width, until there are six" {
-  tab = open_sample()
+  tab = open_in_window(1440, 900)
   tab.click("Change breakpoints")
   enter(tab, "New breakpoint goes up to", "3000")
   expect tab.texts(role(:alert)) == ["Choose a width from 240 to 2559."]

@@ -1,5 +1,5 @@
 import test_tabs { becomes_true, css, in_row, open_tab }
-import ../helpers/editor { open_sample }
+import ../helpers/editor { click_all, open_in_window }
 
 with test_tabs
 
@@ -39,11 +39,8 @@ test "a link that wouldn't work is pointed out" {
 
 test "a link to a hidden block is pointed out, unless the link is hidden there too" {
   tab = open_tab("/")
-  for button in ["Select Pricing", "Edit Phone", "Visibility: Hidden", "Edit Desktop"] {
-    tab.click(button)
-  }
-
-  for button in ["Select Navigation", "Content"] { tab.click(button) }
+  click_all(tab, ["Select Pricing", "Edit Phone", "Visibility: Hidden", "Edit Desktop"])
+  click_all(tab, ["Select Navigation", "Content"])
   expect tab.texts(css(".problem")) == ["Pricing is hidden on Phone."]
   tab.type("Button's link", "#top")
   expect tab.count(css(".problem")) == 0
@@ -71,14 +68,14 @@ test "a picture goes inside the export, and a file that isn't one is refused" {
   expect becomes_true(10s, () => tab.count(css(".banner img")) == 1)
   expect tab.has_text(css(".toast"), "notes.png couldn't be read")
   tab.type("What the picture shows", "Fog")
-  for button in ["Export", "Download index.html"] { tab.click(button) }
+  click_all(tab, ["Export", "Download index.html"])
   page = tab.downloads()[0].text()
   expect page.contains(`<img src="data:image/webp;base64,`) and page.contains(`alt="Fog"`)
 }
 
 test "a quotation shows each of its fields, on the background that was chosen" {
   tab = open_tab("/")
-  for button in ["Select Quotations", "Content", "Remove Quotation 2", "Dark"] { tab.click(button) }
+  click_all(tab, ["Select Quotations", "Content", "Remove Quotation 2", "Dark"])
   tab.type("Who said it", "Al")
   tab.type("Who they are", "Vet")
   tab.type("What they said", "Yes")
@@ -95,8 +92,8 @@ test "a link can be picked from the page's blocks" {
 }
 
 test "Ctrl+Z doesn't put a price that was emptied into the plan that took its place" {
-  tab = open_sample()
-  for button in ["Select Pricing", "Content"] { tab.click(button) }
+  tab = open_in_window(1440, 900)
+  click_all(tab, ["Select Pricing", "Content"])
   for key in ["ctrl+a", "backspace"] { tab.press_in(in_row("Plan 1", "Price"), key) }
   tab.click(each("Remove Plan 1", "Move Plan 2 up"))
   tab.click("Heading")
@@ -107,14 +104,14 @@ test "Ctrl+Z doesn't put a price that was emptied into the plan that took its pl
 }
 
 test "Ctrl+Z doesn't join an old address to one that was picked, and still takes back typing" {
-  tab = open_sample()
-  for button in ["Select Navigation", "Content"] { tab.click(button) }
+  tab = open_in_window(1440, 900)
+  click_all(tab, ["Select Navigation", "Content"])
   address = in_row("Link 1", "Leads to")
   for key in ["ctrl+a", "backspace"] { tab.press_in(address, key) }
   tab.click("#invitation-7")
   tab.press("ctrl+z")
   expect tab.value(address) == "#features-3"
-  for button in ["Select Banner", "Heading"] { tab.click(button) }
+  click_all(tab, ["Select Banner", "Heading"])
   for key in ["end", "space", "n", "o", "w"] { tab.press(key) }
   expect tab.value("Heading") == "Wake up to your own sunrise now"
   tab.press("ctrl+z")

@@ -1,6 +1,6 @@
 import json
 import test_tabs { BrowserTab, css, open_tab, role, wait }
-import ../helpers/editor { enter, last_toast, open_page, open_sample }
+import ../helpers/editor { click_all, enter, last_toast, open_in_window, open_page }
 import ../rules/blocks { Content, Item }
 import ../rules/kinds { Kind }
 import ../rules/sample
@@ -38,7 +38,7 @@ fn download(tab: BrowserTab) -> Text {
 }
 
 test "an override adds just its own line to the file, and clearing it gives the first file back" {
-  tab = open_sample()
+  tab = open_in_window(1440, 900)
   first = download(tab)
   tab.click("Edit Phone")
   enter(tab, "Gap in pixels", "10")
@@ -62,10 +62,6 @@ test "the dialog shows the rules and the file, and closes" {
 
 const nowhere = "This doesn't lead anywhere yet."
 const missing = "There's no such block on the page."
-
-fn click_all(tab: BrowserTab, buttons: [Str]) {
-  for button in buttons { tab.click(button) }
-}
 
 fn set_on(tab: BrowserTab, breakpoint: Str, block: Str, choice: Str) {
   tab.click("Select {block}")
@@ -182,8 +178,7 @@ fn with_long_menu(count: Size) -> BrowserTab {
     items: List.filled_by(count, i => Item { title: "Page {i + 1}" }),
   })
 
-  tab = open_tab("/")
-  tab.resize(1280, 720)
+  tab = open_in_window(1280, 720)
   tab.store(:local, "design", json.encode(design))
   tab
 }
@@ -204,8 +199,7 @@ test "the count and Download stay in sight, however long the list is" {
 }
 
 test "long words and reasons aren't cut off" {
-  tab = open_tab("/")
-  tab.resize(700, 720)
+  tab = open_in_window(700, 720)
   tab.click("Content")
   tab.type("Button", "Sunrise".repeat(9))
   tab.type("Button's link", "buy now")
@@ -257,8 +251,7 @@ test "the chosen address and its warning are in sight, even where the inspector 
 }
 
 test "a button's entry leads to the button's link, from anywhere in its row, by one click or two" {
-  tab = open_tab("/")
-  tab.resize(1280, 720)
+  tab = open_in_window(1280, 720)
   click_all(tab, ["Add Navigation", "Select Numbers", "Export"])
   saved = tab.stored(:local, "design")
   row = css(".dead-links tr:has([aria-label='Mend Order in Navigation 2'])")
@@ -360,8 +353,7 @@ test "all of Export's tabs fit on a phone" {
 }
 
 test "choosing a cramped entry leads to its first setting, by one click or two, or by a key" {
-  tab = open_tab("/")
-  tab.resize(1280, 720)
+  tab = open_in_window(1280, 720)
   set_on(tab, "Phone", "Numbers", "Visibility: Shown")
   click_all(tab, ["Edit Desktop", "Select Banner", "Content", "Export"])
   saved = tab.stored(:local, "design")

@@ -1,6 +1,7 @@
 import test_tabs { BrowserTab, css, open_tab, role, wait }
 import ../helpers/editor {
-  click_by_hand, columns_of, cramped_settings, enter, open_page, open_sample, origin_of, stream_of,
+  click_by_hand, columns_of, cramped_settings, enter, open_in_window, open_page, origin_of,
+  stream_of,
 }
 
 with test_tabs
@@ -135,7 +136,7 @@ fn rest_on(tab: BrowserTab, target: Str) -> Text {
 }
 
 test "one click reaches the field that's under a button's tooltip" {
-  tab = open_sample()
+  tab = open_in_window(1440, 900)
   tab.click("Edit Phone")
   tab.type("Top and bottom in pixels", "48")
   click_by_hand(tab, "Use on all blocks: Top and bottom")
@@ -153,7 +154,7 @@ test "one click reaches the field that's under a button's tooltip" {
 }
 
 test "one click reaches the choice that's under a button's tooltip" {
-  tab = open_sample()
+  tab = open_in_window(1440, 900)
   tab.click("Edit Phone")
   expect rest_on(tab, "Use on all blocks: Columns") == "Use on all blocks"
   tab.point_at("Columns: 2", 100.0, 10.0)

@@ -1,6 +1,7 @@
 import colors { Color }
 import palette
 import test_tabs { open_tab }
+import ../helpers/editor { click_all }
 
 fn contrast(a: Str, b: Str) -> F64 {
   palette.contrast(Color.read(a) else panic("not a color"), Color.read(b) else panic("not a color"))
@@ -19,7 +20,7 @@ test "text can be read on each background of each theme" {
 test "the colors, the lettering and the title reach the export" with test_tabs {
   tab = open_tab("/")
   tab.type("Title in the browser's tab", "Tea")
-  for button in ["Lagoon", "Typed", "Export", "Download index.html"] { tab.click(button) }
+  click_all(tab, ["Lagoon", "Typed", "Export", "Download index.html"])
   page = tab.downloads()[0].text()
   for part in ["<title>Tea</title>", "--accent: #0b6b80;", "--heading-font: ui-monospace"] {
     expect page.contains(part)

@@ -1,5 +1,5 @@
 import test_tabs { css, open_tab }
-import ../helpers/editor { click_by_hand, enter, last_toast, open_sample, origin_of, stream_of }
+import ../helpers/editor { click_by_hand, enter, last_toast, open_in_window, origin_of, stream_of }
 
 with test_tabs
 
@@ -48,7 +48,7 @@ test "no press of Use on all blocks goes ahead if it has a number refused, but t
   press = Press.all[each(0..Press.all.size)]
   field = each("Gap in pixels", "Sides in pixels", "Phone goes up to")
   button = "Use on all blocks: Gap"
-  tab = open_sample()
+  tab = open_in_window(1440, 900)
   tab.click("Change breakpoints")
   tab.type(field, "4.5")
   if press == :enter_then_click { tab.press("enter") }
@@ -64,7 +64,7 @@ test "no press of Use on all blocks goes ahead if it has a number refused, but t
 }
 
 test "a refused number doesn't lose a click on another control, or cover the inspector" {
-  tab = open_sample()
+  tab = open_in_window(1440, 900)
   tab.type("Gap in pixels", "abc")
   click_by_hand(tab, "Columns: 1")
   expect stream_of(tab, "columns")[0] == "1" and origin_of(tab, "gap") == "Default"

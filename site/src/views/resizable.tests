@@ -1,5 +1,5 @@
 import test_tabs { css, open_tab, wait }
-import ../helpers/editor { columns_of, enter, last_toast, open_sample }
+import ../helpers/editor { columns_of, enter, last_toast, open_in_window }
 
 with test_tabs
 
@@ -15,8 +15,7 @@ test "the layout and the breakpoint change at the very same pixel" {
 }
 
 test "the edge stays under the pointer, and Escape puts it back" {
-  tab = open_tab("/")
-  tab.resize(1800, 900)
+  tab = open_in_window(1800, 900)
   tab.click("Edit Phone")
   before = tab.bounding_box(css(".edge")).x
   tab.point_at(css(".edge"), 10.0, 100.0)
@@ -63,7 +62,7 @@ test "a click in the preview doesn't resize it to a width that was left half typ
 }
 
 test "a width applies as it's typed, and comes back once something else is refused" {
-  tab = open_sample()
+  tab = open_in_window(1440, 900)
   tab.click("Change breakpoints")
   tab.type("Preview width", "700")
   expect tab.is_visible("Editing Tablet") and tab.value("New breakpoint goes up to") == "700"

@@ -1,13 +1,11 @@
-import test_tabs { BrowserTab, open_blank_tab }
-import ../helpers/editor { origin_of, stream_of }
+import test_tabs { BrowserTab }
+import ../helpers/editor { open_on_touch_screen, origin_of, stream_of }
 
 with test_tabs
 
 fn open_tablet() -> BrowserTab {
-  tab = open_blank_tab()
-  tab.add_touch_screen()
+  tab = open_on_touch_screen()
   tab.resize(1180, 820)
-  tab.visit("/")
   tab.tap("Edit Phone")
   tab
 }
