@@ -101,7 +101,8 @@ test "the widest breakpoint is left alone, even if it's the only one" {
   expect_fit(edit design, :page, [], 3)
 }
 
-// A plain model, from the ticket's words. It searches for each limit, where the code divides.
+// A plain model of "Cramped blocks" in README.md. It searches for each limit, where the code
+// divides.
 fn model_limit(design: Design, block: Block, setting: Setting, at: Size) -> Int? {
   var width = 320
   while width <= 2560 and not design.cascade.covers(at, width) { width += 1 }

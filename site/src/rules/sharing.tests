@@ -34,7 +34,8 @@ expect Outcome {}.describe(:gap, "Phone") == "Gap on Phone: changed no blocks."
 expect Outcome { changed: 1, unable: 2 }.describe(:columns, "Tablet")
   == "Columns on Tablet: changed 1 block. Skipped 2 banners, as a banner has at most 2 columns."
 
-// A plain model, from the ticket's words. It works out each value for itself, from the widest down.
+// A plain model of "Use on all blocks" in README.md. It works out each value for itself, from the
+// widest down.
 fn model_value(design: Design, block: Block, setting: Setting, at: Size) -> Int {
   var value = kinds.default_value(block.kind, setting)
   for breakpoint in design.cascade.breakpoints[..at + 1] {

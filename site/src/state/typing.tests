@@ -1,6 +1,7 @@
-import test_tabs { BrowserTab, css }
+import test_tabs { BrowserTab, css, open_tab, wait }
 import ../helpers/editor {
-  click_all, click_by_hand, cramped_settings, open_in_window, origin_of, stream_of,
+  click_all, click_by_hand, cramped_settings, enter, open_in_window, open_on_touch_screen,
+  origin_of, stream_of,
 }
 
 with test_tabs
@@ -115,4 +116,76 @@ test "the round arrow clears a number that's just been typed, and each is a step
   expect stream_of(tab, "gap") == ["64px", "21px", "21px"]
   tab.click("Undo")
   expect stream_of(tab, "gap") == ["64px", "32px", "32px"] and tab.is_disabled("Undo")
+}
+
+test "a number that's still being typed goes to the breakpoint where it was typed" {
+  tab = open_tab("/")
+  tab.click("Edit Phone")
+  tab.type("Gap in pixels", "10")
+  tab.click("Edit Desktop")
+  expect stream_of(tab, "gap") == ["64px", "32px", "10px"]
+  enter(tab, "Gap in pixels", "5000")
+  expect stream_of(tab, "gap") == ["120px", "32px", "10px"]
+}
+
+test "dragging the edge doesn't carry a half-typed number to a wider breakpoint" {
+  tab = open_tab("/")
+  tab.click("Edit Phone")
+  tab.type("Gap in pixels", "10")
+  tab.drag(css(".edge"), css(".inspector h2"))
+  expect tab.is_visible("Editing Tablet") and stream_of(tab, "gap") == ["64px", "32px", "10px"]
+}
+
+test "a number that's just been typed is in both blocks after Ctrl+D" {
+  tab = open_tab("/")
+  tab.type("Gap in pixels", "12")
+  tab.press("ctrl+d")
+  for block in ["Banner 2", "Banner"] {
+    tab.click("Select {block}")
+    expect stream_of(tab, "gap") == ["12px", "32px", "32px"]
+  }
+}
+
+type Interruption = duplicate | palette | narrow_window | reload
+
+test "what's typed in any field is kept, whatever interrupts it" {
+  interruption = Interruption.all[each(0..Interruption.all.size)]
+  (opener, field, typed) = each(
+    ("Layout", "Gap in pixels", "12"),
+    ("Layout", "Title in the browser's tab", "Tea"),
+    ("Content", "Heading", "Hello"),
+    ("Content", "Button's link", "a.org"),
+    ("Change breakpoints", css(".named.at-2"), "Mobile"),
+    ("Change breakpoints", "Phone goes up to", "500"),
+  )
+  tab = open_tab("/")
+  tab.click(opener)
+  tab.type(field, typed)
+  match interruption {
+    :duplicate => tab.press("ctrl+d")
+    :palette => tab.press("ctrl+k")
+    :narrow_window => for width in [800, 1400] { tab.resize(width, 900) }
+    :reload => tab.reload()
+  }
+
+  later = open_tab("/")
+  later.click(opener)
+  expect later.value(field) == typed
+}
+
+test "a number that's just been typed is kept through any drag with a finger" {
+  tab = open_on_touch_screen()
+  tab.click("Edit Phone")
+  tab.type("Gap in pixels", "12")
+  (grip, goal) = each(
+    (css(".edge"), css(".inspector h2")),
+    ("Add Footer", css(".banner")),
+    ("Move Numbers", "Select Navigation"),
+  )
+  tab.finger_down(grip, 10.0, 10.0)
+  wait(1s)
+  tab.finger_move(goal, 10.0, 10.0)
+  tab.finger_up()
+  click_all(tab, ["Select Banner", "Edit Phone"])
+  expect stream_of(tab, "gap") == ["64px", "32px", "12px"]
 }

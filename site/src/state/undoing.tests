@@ -94,3 +94,30 @@ test "in a number's field, Ctrl+Z goes back an Enter at a time, and leaves the d
   tab.press("enter")
   expect stream_of(tab, "gap")[0] == "64px" and origin_of(tab, "gap") == "Set here"
 }
+
+test "Ctrl+Z doesn't put a price that was emptied into the plan that took its place" {
+  tab = open_in_window(1440, 900)
+  click_all(tab, ["Select Pricing", "Content"])
+  for key in ["ctrl+a", "backspace"] { tab.press_in(in_row("Plan 1", "Price"), key) }
+  tab.click(each("Remove Plan 1", "Move Plan 2 up"))
+  tab.click("Heading")
+  for key in ["ctrl+z", "ctrl+shift+z"] {
+    tab.press(key)
+    expect tab.texts(css(".pricing .amount")) == ["$139", "$239"]
+  }
+}
+
+test "Ctrl+Z doesn't join an old address to one that was picked, and still takes back typing" {
+  tab = open_in_window(1440, 900)
+  click_all(tab, ["Select Navigation", "Content"])
+  address = in_row("Link 1", "Leads to")
+  for key in ["ctrl+a", "backspace"] { tab.press_in(address, key) }
+  tab.click("#invitation-7")
+  tab.press("ctrl+z")
+  expect tab.value(address) == "#features-3"
+  click_all(tab, ["Select Banner", "Heading"])
+  for key in ["end", "space", "n", "o", "w"] { tab.press(key) }
+  expect tab.value("Heading") == "Wake up to your own sunrise now"
+  tab.press("ctrl+z")
+  expect tab.texts(css(".banner h1")) == ["Wake up to your own sunrise"]
+}

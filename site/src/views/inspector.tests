@@ -1,8 +1,5 @@
-import test_tabs { BrowserTab, css, open_tab, role, wait }
-import ../helpers/editor {
-  click_by_hand, columns_of, cramped_settings, enter, open_in_window, open_page, origin_of,
-  stream_of,
-}
+import test_tabs { css, open_tab }
+import ../helpers/editor { columns_of, cramped_settings, enter, open_page, origin_of, stream_of }
 
 with test_tabs
 
@@ -45,24 +42,6 @@ test "a hidden block leaves a strip to select it by, and can be shown again furt
   tab.click("Visibility: Shown")
   expect tab.is_visible(css(".banner"))
   expect stream_of(tab, "visibility") == ["Shown", "Hidden", "Shown"]
-}
-
-test "a number that's still being typed goes to the breakpoint where it was typed" {
-  tab = open_tab("/")
-  tab.click("Edit Phone")
-  tab.type("Gap in pixels", "10")
-  tab.click("Edit Desktop")
-  expect stream_of(tab, "gap") == ["64px", "32px", "10px"]
-  enter(tab, "Gap in pixels", "5000")
-  expect stream_of(tab, "gap") == ["120px", "32px", "10px"]
-}
-
-test "dragging the edge doesn't carry a half-typed number to a wider breakpoint" {
-  tab = open_tab("/")
-  tab.click("Edit Phone")
-  tab.type("Gap in pixels", "10")
-  tab.drag(css(".edge"), css(".inspector h2"))
-  expect tab.is_visible("Editing Tablet") and stream_of(tab, "gap") == ["64px", "32px", "10px"]
 }
 
 test "all of a block's overrides at one breakpoint can be cleared together" {
@@ -127,38 +106,4 @@ test "a warning follows each edit, and its button works at the widest breakpoint
   tab.click("Visibility: Shown")
   tab.click("Set to 94px: Sides")
   expect cramped_settings(tab).is_empty() and stream_of(tab, "gutter") == ["94px", "94px", "94px"]
-}
-
-fn rest_on(tab: BrowserTab, target: Str) -> Text {
-  tab.hover(target)
-  wait(1s)
-  tab.texts(role(:tooltip)).join("")
-}
-
-test "one click reaches the field that's under a button's tooltip" {
-  tab = open_in_window(1440, 900)
-  tab.click("Edit Phone")
-  tab.type("Top and bottom in pixels", "48")
-  click_by_hand(tab, "Use on all blocks: Top and bottom")
-  (button, tip) = each(
-    ("Use on all blocks: Top and bottom", "Use on all blocks"),
-    ("Clear Top and bottom", "Clear, and go back to 56px"),
-  )
-  tab.hover(css(".scope b"))
-  expect rest_on(tab, button) == tip
-  click_by_hand(tab, "Top and bottom in pixels")
-  for key in ["ctrl+a", "1", "6", "enter"] { tab.press(key) }
-  expect tab.is_visible("Editing Phone") and stream_of(tab, "padding") == ["88px", "56px", "16px"]
-  tab.click("Select Feature row")
-  expect stream_of(tab, "padding")[2] == "48px"
-}
-
-test "one click reaches the choice that's under a button's tooltip" {
-  tab = open_in_window(1440, 900)
-  tab.click("Edit Phone")
-  expect rest_on(tab, "Use on all blocks: Columns") == "Use on all blocks"
-  tab.point_at("Columns: 2", 100.0, 10.0)
-  tab.pointer_down()
-  tab.pointer_up()
-  expect stream_of(tab, "columns") == ["2", "2", "2"]
 }

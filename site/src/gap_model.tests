@@ -1,10 +1,11 @@
+// Compares the whole editor with a plain model of the banner's Gap, which is written from the brief
+// and shares no code with the editor.
 import random
 import test_tabs { BrowserTab, css, open_tab }
-import ../helpers/editor { enter, origin_of, stream_of }
+import ./helpers/editor { enter, origin_of, stream_of }
 
 with test_tabs
 
-// A plain model of the banner's Gap, written from the brief. It shares no code with the editor.
 data Band { name: Text, edge: Int, gap: Int? = none }
 
 const no_limit = 9999
