@@ -1,9 +1,8 @@
 #!/usr/bin/env python3
-"""Opens the built editor in Chromium, exports its sample, and checks that the exported file is laid
-out just as the preview is. Then changes every setting of every block, and checks that both are
-drawn with those values. Then it fits a page of new blocks, and checks that no word of the export is
-split across lines. Last, it fills every field with long words, and checks that none sticks out. The
-checks themselves are in export_matches_preview/check.html."""
+"""Opens the built editor in Chromium, and measures the pages that it exports.
+
+exported_page/check.html runs the five checks, each of which is a check_*.js file beside it. They
+work the editor through editor.js."""
 import http.server
 import os
 import pathlib
