@@ -69,3 +69,15 @@ pub fn columns_of(tab: BrowserTab, selector: Str) -> Int {
   boxes = tab.bounding_boxes(css(selector))
   boxes.count(box => box.y == boxes[0].y)
 }
+
+// Each field that takes pixels, a number for it, and what shows once it has that.
+pub const pixel_fields: List<(Text, Text, Text)> = [
+  ("Gap in pixels", "12", "12px"),
+  ("Top and bottom in pixels", "13", "13px"),
+  ("Sides in pixels", "14", "14px"),
+  ("Heading size in pixels", "37", "37px"),
+  ("Text size in pixels", "15", "15px"),
+  ("Phone goes up to", "500", "up to 500"),
+  ("New breakpoint goes up to", "800", "501–800"),
+  ("Preview width", "333", "Editing Phone"),
+]

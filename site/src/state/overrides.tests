@@ -187,13 +187,3 @@ test "a number with px after it goes to all blocks, as does the nearest to one t
   enter(tab, "Phone goes up to", "700px")
   expect tab.texts(css(".breakpoint"))[1..] == ["Tablet 701–1023", "Phone up to 700"]
 }
-
-test "a press whose number is refused changes no block" {
-  tab = open_in_window(1440, 900)
-  tab.type("Heading size in pixels", each("48.5", "abc", ""))
-  click_by_hand(tab, "Use on all blocks: Heading size")
-  expect tab.is_disabled("Undo") and tab.value("Heading size in pixels") == "68"
-  expect tab.texts(css(".toast")).size == 1
-  expect last_toast(tab) == "Heading size in pixels: That isn't a whole number, so it was refused."
-  expect look_at(tab, "Pricing", "heading_size").starts_with("44px")
-}

@@ -1,7 +1,6 @@
 // A name or a number is sent only at Enter, or when its field loses the focus. A field that's
 // removed first sends nothing, so it has to be left before anything that could remove it.
 import browser
-import ./telling
 
 // A press takes the focus as it begins. What's sent then could move the pressed control from under
 // the pointer, so it waits until the press is let go, which is just before the click.
@@ -38,22 +37,6 @@ pub fn finish() {
   focused = focused_field()
   await send()
   if focused is some(field) { field.focus() }
-}
-
-// Whether the latest press or key had a number refused. A double click counts as one press.
-pub var was_refused = false
-
-task forget_refusals {
-  document.on_mousedown(press => if press.detail < 2 { @was_refused = false }, capture: true)
-  document.on_keydown(_ => @was_refused = false, capture: true)
-}
-
-pub action refuse(field: Text) {
-  overlap if running
-
-  @was_refused = true
-  await wait_for_release()
-  telling.show_aside("{field}: That isn't a whole number, so it was refused.", kind: :warning)
 }
 
 fn focused_field() -> HTMLInputElement? { document.active_element?.as<HTMLInputElement>() }

@@ -1,4 +1,5 @@
 import ../rules/pixels
+import ../state/refusals
 import ../state/typing
 
 // A number of pixels, which is sent at Enter or as the field is left. Text that's refused stays to
@@ -14,7 +15,7 @@ pub view PixelField(label: Str, current: Int, on.send: Int, ...input) {
   }
 
   fn check() {
-    if @typed is some(text) and pixels.read(text) is none { typing.refuse(label) }
+    if @typed is some(text) { _ = refusals.read_or_refuse(label, text) }
   }
 
   <input

@@ -3,6 +3,7 @@ import extra/panes/divider { Divider }
 import ../rules/cascade { least_width, most_width }
 import ../rules/pixels
 import ../state/project
+import ../state/refusals
 import ../state/typing
 import ../state/workspace
 import ./preview { Preview }
@@ -75,6 +76,8 @@ view Ruler() {
   </div>
 }
 
+const width_label = "Preview width"
+
 // A width applies as it's typed. If it waited for a press elsewhere, the preview would then move
 // out from under that press.
 pub view WidthField() {
@@ -94,18 +97,18 @@ pub view WidthField() {
   }
 
   fn apply_nearest() {
-    workspace.set_width(pixels.read(@typed) else return typing.refuse("Preview width"))
+    workspace.set_width(refusals.read_or_refuse(width_label, @typed) else return)
     show_width()
   }
 
   fn leave() {
-    if pixels.read(@typed) is none { typing.refuse("Preview width") }
+    _ = refusals.read_or_refuse(width_label, @typed)
     show_width()
   }
 
   <span class="input width-field">
     <input
-      aria-label="Preview width"
+      aria-label={width_label}
       inputmode="numeric"
       value={edit @typed}
       on.input={apply_if_in_range()}

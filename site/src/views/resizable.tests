@@ -1,5 +1,5 @@
 import test_tabs { css, open_tab, wait }
-import ../helpers/editor { columns_of, enter, last_toast, open_in_window }
+import ../helpers/editor { columns_of, enter, open_in_window }
 
 with test_tabs
 
@@ -59,15 +59,4 @@ test "a click in the preview doesn't resize it to a width that was left half typ
   tab.type("Preview width", "80")
   tab.click(css(".features"))
   expect tab.value("Preview width") == "1280" and tab.texts(css(".inspector h2")) == ["Feature row"]
-}
-
-test "a width applies as it's typed, and comes back once something else is refused" {
-  tab = open_in_window(1440, 900)
-  tab.click("Change breakpoints")
-  tab.type("Preview width", "700")
-  expect tab.is_visible("Editing Tablet") and tab.value("New breakpoint goes up to") == "700"
-  tab.type("Preview width", "wide")
-  tab.press("tab")
-  expect tab.value("Preview width") == "700" and tab.is_disabled("Undo")
-  expect last_toast(tab) == "Preview width: That isn't a whole number, so it was refused."
 }

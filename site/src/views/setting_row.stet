@@ -5,6 +5,7 @@ import ../rules/kinds { Slot }
 import ../rules/origins
 import ../state/overrides
 import ../state/project
+import ../state/refusals
 import ../state/typing
 import ../state/workspace
 import ./breakpoint_bar { DeviceIcon }
@@ -96,7 +97,7 @@ view UseOnAllButton(slot: Slot) {
     data-tip="Use on all blocks"
     on.click={
       await typing.finish()
-      if not typing.was_refused { overrides.use_on_all_blocks(slot) }
+      if not refusals.was_refused { overrides.use_on_all_blocks(slot) }
     }
   >
     <Icon name={icons.paint_roller}/>
