@@ -46,7 +46,7 @@ fn breakpoint_commands() -> List<Command<Action>> {
 pub action perform(chosen: Action) {
   queue if running
 
-  await typing.finish()
+  await typing.send_and_keep_focus()
   match chosen {
     :undo => project.step_back()
     :redo => project.step_forward()

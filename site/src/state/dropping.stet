@@ -24,7 +24,7 @@ pub fn begin(kind: Kind, press: EventHandle) {
 }
 
 fn lift(kind: Kind) {
-  typing.leave_field()
+  typing.send_without_waiting()
   @was_press_dragged = true
   @carried = kind
 }

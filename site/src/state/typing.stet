@@ -1,6 +1,30 @@
-// A name or a number is sent only at Enter, or when its field loses the focus. A field that's
-// removed first sends nothing, so it has to be left before anything that could remove it.
+// A name or a number is sent only at Enter, or when its field loses the focus. So whatever could
+// remove that field, or acts before it has lost the focus, first calls one of the three `send`s.
 import browser
+
+// For a command, or anything else after which she may go on typing.
+pub fn send_and_keep_focus() {
+  focused = focused_field()
+  await send_and_leave_field()
+  if focused is some(field) { field.focus() }
+}
+
+// For a control that she's moving on to. It returns once what was typed has taken effect.
+pub fn send_and_leave_field() {
+  send_without_waiting()
+  await next_draw()
+}
+
+// For the start of a drag, which can't wait for a draw or for its own press to end. This leaves the
+// field too.
+pub fn send_without_waiting() {
+  @is_pressing = false
+  if focused_field() is some(field) { field.blur() }
+}
+
+fn focused_field() -> HTMLInputElement? { document.active_element?.as<HTMLInputElement>() }
+
+task send_before_unloading { window.on_beforeunload(_ => send_without_waiting()) }
 
 // A press takes the focus as it begins. What's sent then could move the pressed control from under
 // the pointer, so it waits until the press is let go, which is just before the click.
@@ -16,27 +40,17 @@ task follow_presses {
   document.on_pointerup(_ => @is_pressing = false, capture: true)
   document.on_pointercancel(_ => @is_pressing = false, capture: true)
   document.on_contextmenu(_ => @is_pressing = false, capture: true)
-  window.on_beforeunload(_ => leave_field())
 }
 
-// Sends what's been typed without waiting for the press to end. A slider or a drag has to call
-// this, since it acts before then, and before the focus has moved.
-pub fn leave_field() {
-  @is_pressing = false
-  if focused_field() is some(field) { field.blur() }
-}
+// What a field shows in place of its value until that's sent. Without this, the old value would
+// show again while the press that left the field was held.
+pub helper unsent() {
+  pub var text: Text? = none
 
-// The same, but it returns once that has taken effect.
-pub fn send() {
-  leave_field()
-  await next_draw()
-}
+  pub fn keep(typed: Text) { @text = typed }
 
-// Sends what's been typed, and gives the field the focus back.
-pub fn finish() {
-  focused = focused_field()
-  await send()
-  if focused is some(field) { field.focus() }
+  pub fn forget_after_release() {
+    await wait_for_release()
+    @text = none
+  }
 }
-
-fn focused_field() -> HTMLInputElement? { document.active_element?.as<HTMLInputElement>() }

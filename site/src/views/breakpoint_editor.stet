@@ -60,18 +60,16 @@ view Panel(on.close) {
 }
 
 view NameField(at: Size, name: Text) {
-  // Without this, the old name would show again until the press that left the field was over.
-  var waiting: Text? = none
+  live unsent = typing.unsent()
 
   <input
     class="named at-{at}"
     aria-label="Name of {name}"
     maxlength={names.longest}
-    value={@waiting else name}
+    value={@unsent.text else name}
     on.change={
-      @waiting = value
-      await typing.wait_for_release()
-      @waiting = none
+      @unsent.keep(value)
+      await @unsent.forget_after_release()
       rename(at, value)
     }
   />

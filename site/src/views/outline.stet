@@ -19,7 +19,7 @@ pub view Outline() {
     name={block => project.design.name_of(block)}
     label="Blocks"
     on.move={
-      await typing.finish()
+      await typing.send_and_keep_focus()
       arranging.move(value.id, value.to.index)
     }
   >

@@ -42,7 +42,7 @@ pub view ResizablePreview(room: F64) {
         most={most_width}
         step={5}
         on.grab={
-          typing.leave_field()
+          typing.send_without_waiting()
           @grip = Grip { width: workspace.width, zoom: @zoom }
         }
         on.move={follow(value)}

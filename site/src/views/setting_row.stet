@@ -56,7 +56,7 @@ view Warning(slot: Slot, limit: Int, is_first: Bool) {
   // A typed number could take this button away before its click, so the field keeps the focus
   // until then.
   fn set_to(offered: Int) {
-    await typing.send()
+    await typing.send_and_leave_field()
     overrides.set(slot, offered)
     Window.focus("setting-{slot.setting.name}")
   }
@@ -96,7 +96,7 @@ view UseOnAllButton(slot: Slot) {
     aria-label="Use on all blocks: {slot.setting.label}"
     data-tip="Use on all blocks"
     on.click={
-      await typing.finish()
+      await typing.send_and_keep_focus()
       if not refusals.was_refused { overrides.use_on_all_blocks(slot) }
     }
   >

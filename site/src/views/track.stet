@@ -33,7 +33,7 @@ pub view Track(slot: Slot, current: Int) {
       @finger = Finger { x: press.client_x, y: press.client_y, can_tap }
     } else {
       @finger = none
-      typing.leave_field()
+      typing.send_without_waiting()
     }
   }
 
@@ -47,7 +47,7 @@ pub view Track(slot: Slot, current: Int) {
   fn accept() {
     Finger { value, is_scrolling: false, .. } = @finger else return
     @finger = none
-    await typing.send()
+    await typing.send_and_leave_field()
     if value is some(waiting) { overrides.slide(slot, waiting) }
   }
 

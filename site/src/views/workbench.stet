@@ -22,7 +22,7 @@ pub view Workbench() {
   task follow_window {
     loop {
       await Window.wait_for(["resize"])
-      if Window.matches_media(narrow_window) != @is_narrow { await typing.finish() }
+      if Window.matches_media(narrow_window) != @is_narrow { await typing.send_and_keep_focus() }
       @is_narrow = Window.matches_media(narrow_window)
       if not @is_narrow { workspace.show_tool(:inspector) }
     }
