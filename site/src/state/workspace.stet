@@ -116,11 +116,3 @@ pub fn set_width(wanted: Int) { @width = wanted.clamp(least_width, most_width) }
 pub fn go_to(breakpoint: Size) {
   if breakpoint != @at { set_width(widths.typical(project.cascade, breakpoint)) }
 }
-
-// An edge that reaches the preview's width pushes it along. A typed edge may be sent by the press
-// that begins an edit, which has to go to the breakpoint that the inspector was showing.
-pub fn move_edge(breakpoint: Size, wanted: Int) {
-  editing = @at
-  project.change(it => it.cascade.move_edge(breakpoint, wanted))
-  set_width(widths.nearest(project.cascade, editing, @width))
-}

@@ -1,9 +1,8 @@
-// Adds, renames, moves and removes breakpoints.
+// The panel where breakpoints are added, renamed, moved and removed.
 import icons
-import widgets/toasts
-import ../rules/cascade { Edge, least_width, most_breakpoints, most_width }
 import ../rules/names
 import ../rules/pixels
+import ../state/breakpoints
 import ../state/project
 import ../state/typing
 import ../state/workspace
@@ -41,13 +40,13 @@ view Panel(on.close) {
           <PixelField
             label="{breakpoint.name} goes up to"
             current={edge}
-            on.send={workspace.move_edge(at, value)}
+            on.send={breakpoints.move_edge(at, value)}
           />
           // The next row takes this one's place, so a double click would remove that too.
           <IconButton
             label="Remove {breakpoint.name}"
             icon={icons.trash_2}
-            on.click={if event.click_count < 2 { remove(at) }}
+            on.click={if event.click_count < 2 { breakpoints.remove(at) }}
           />
         } else {
           <span class="hint">"No limit"</span><span></span>
@@ -70,7 +69,7 @@ view NameField(at: Size, name: Text) {
     on.change={
       @unsent.keep(value)
       await @unsent.forget_after_release()
-      rename(at, value)
+      breakpoints.rename(at, value)
     }
   />
 }
@@ -88,7 +87,7 @@ view NewBreakpoint() {
   }
 
   fn submit() {
-    @refusal = add(@name, pixels.read(@width))
+    @refusal = breakpoints.add(@name, pixels.read(@width))
     if @refusal is none { @name = "" }
   }
 
@@ -107,37 +106,4 @@ view NewBreakpoint() {
   } else {
     <p class="hint">"A new breakpoint inherits everything, so the page stays as it is."</p>
   }
-}
-
-// Returns the reason if the breakpoint can't be added.
-fn add(typed: Str, width: Int?) -> Text? {
-  edge = Edge.of(width else 0) else return "Choose a width from {least_width} to {most_width - 1}."
-  wanted: Text = if names.looks_blank(typed) { names.after_edge(edge) } else { typed }
-  name = names.read_new(wanted) else return "A name can have up to {names.longest} characters."
-  _ = project.change(it => it.cascade.add(name, edge)) catch refusal {
-    return match refusal {
-      :name_taken => "There's already a breakpoint called {name}."
-      :edge_taken => "A breakpoint already ends at {edge}px."
-      :too_many => "A page can have up to {most_breakpoints} breakpoints."
-    }
-  }
-
-  workspace.set_width(edge)
-  none
-}
-
-fn rename(at: Size, typed: Str) {
-  name = names.read_new(typed) else return refuse_name()
-  project.change(it => it.cascade.rename(at, name)) catch _ { refuse_name() }
-}
-
-fn refuse_name() {
-  toasts.show("Each breakpoint needs a name of its own.", kind: :warning)
-}
-
-fn remove(at: Size) {
-  toasts.show(
-    "Removed {project.cascade.breakpoints[at].name} and its overrides. Undo brings them back."
-  )
-  project.change(it => it.cascade.remove(at))
 }
