@@ -8,8 +8,8 @@ import ../export/standalone
 import ../export/styles
 import ../state/files
 import ../state/fitting
+import ../state/mending
 import ../state/project
-import ../state/workspace
 
 table Part  | label: Str {
   links     | "Dead links"
@@ -119,7 +119,7 @@ view DeadLinks(entries: List<LinkEntry>) {
         <button
           class="link row-link"
           aria-label="Mend {entry.words} in {entry.block}"
-          on.click={workspace.go_to_link(entry.block_id, entry.id)}
+          on.click={mending.go_to_link(entry.block_id, entry.id)}
         >
           {entry.words}
         </button>
@@ -154,7 +154,7 @@ view CrampedBlocks(entries: List<CrampedEntry>) {
         "block" => <button
           class="link row-link"
           aria-label="Mend {entry.block} on {entry.breakpoint}"
-          on.click={workspace.go_to_cramped(entry.block_id, entry.at)}
+          on.click={mending.go_to_cramped(entry.block_id, entry.at)}
         >
           {entry.block}
         </button>
