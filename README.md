@@ -185,7 +185,7 @@ The owner has decided all of these.
 
 | Where | What |
 |-|-|
-| site/src/rules | The design and its claims, with no vars or views. Start at cascade.stet, and then differences.stet, dead_links.stet, cramped.stet, fit.stet and sharing.stet |
+| site/src/rules | The design and its claims, with no vars or views. Start at cascade.stet, and then differences.stet, dead_links.stet, cramped.stet, fit.stet and use_on_all.stet |
 | site/src/export | Turns a design into elements, CSS and HTML. The preview uses the same elements and CSS, with container queries in place of media queries |
 | site/exported.css | The styles that every exported page shares |
 | site/src/state | What the editor holds, and the changes that can be made to it |

@@ -2,7 +2,7 @@
 import ../rules/blocks { Block }
 import ../rules/kinds { Slot }
 import ../rules/settings
-import ../rules/sharing
+import ../rules/use_on_all as sharing
 import ./project
 import ./telling
 import ./workspace
