@@ -5,6 +5,7 @@ import ./cascade { Cascade, least_width, most_width }
 import ./design { Design }
 import ./kinds
 import ./settings { Setting }
+import ./visibility { is_shown }
 import ./widths
 
 // No setting's limit depends on one that comes later.
@@ -101,7 +102,7 @@ fn limit(cascade: Cascade, block: Block, setting: Setting, at: Size) -> Int? {
     is_too_much(cascade, block, setting, at, value) == (result is some(most) and value > most)
   }
 
-  if cascade.value(block.slot(:visibility), at) == settings.hidden { return none }
+  if not is_shown(cascade, block, at) { return none }
   width = test_width(cascade, at)
   room = min(width - 2 * cascade.value(block.slot(:gutter), at), most_room)
   gap = cascade.value(block.slot(:gap), at)

@@ -5,6 +5,7 @@ import ./design { Design }
 import ./kinds { Slot }
 import ./links
 import ./settings
+import ./visibility { is_shown }
 import ./widths
 import ./wording
 
@@ -26,10 +27,6 @@ pub fn Place.id(self, block: Block) -> Text {
 
 // `target` is a position among the blocks, and the breakpoints go from the widest.
 pub type Reason = nowhere | refused | missing | hidden(target: Size, breakpoints: List<Size>)
-
-fn is_shown(cascade: Cascade, block: Block, at: Size) -> Bool {
-  cascade.value(block.slot(:visibility), at) == settings.shown
-}
 
 fn link_shows(cascade: Cascade, block: Block, place: Place, at: Size) -> Bool {
   is_shown(cascade, block, at)

@@ -1,7 +1,6 @@
 // Changes to a block's layout, at the breakpoint that's being previewed.
 import ../rules/blocks { Block }
 import ../rules/kinds { Slot }
-import ../rules/settings
 import ../rules/use_on_all as sharing
 import ./project
 import ./telling
@@ -31,8 +30,4 @@ pub fn use_on_all_blocks(slot: Slot) {
 
 pub fn count(block: Block, at: Size) -> Int {
   block.slots().count(slot => project.cascade.override(slot, at) is not none)
-}
-
-pub fn is_hidden(block: Block, at: Size) -> Bool {
-  project.cascade.value(block.slot(:visibility), at) == settings.hidden
 }

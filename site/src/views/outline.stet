@@ -3,6 +3,7 @@ import icons { Icon }
 import extra/sortable { Sortable }
 import ../rules/blocks { Block }
 import ../rules/cramped
+import ../rules/visibility { is_shown }
 import ../rules/widths
 import ../state/arranging
 import ../state/overrides
@@ -41,7 +42,7 @@ view Entry(block: Block) {
     <span class="block-name">{@name}</span>
     for at, breakpoint in project.cascade.breakpoints key at {
       count = overrides.count(block, at)
-      if overrides.is_hidden(block, at) {
+      if not is_shown(project.cascade, block, at) {
         <span class="mark at-{at}" data-tip="Hidden on {breakpoint.name}">
           <Icon name={icons.eye_off}/>
         </span>

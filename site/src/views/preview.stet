@@ -4,8 +4,8 @@ import browser
 import ../export/elements
 import ../export/styles
 import ../rules/blocks { Block }
+import ../rules/visibility { is_shown }
 import ../state/dropping
-import ../state/overrides
 import ../state/project
 import ../state/workspace
 import ./element_view { ElementView }
@@ -73,7 +73,7 @@ view PreviewBlock(block: Block, at: Size) {
     on.dblclick={workspace.show_panel(:content)}
   >
     <Section block={block}/>
-    if overrides.is_hidden(block, at) {
+    if not is_shown(project.cascade, block, at) {
       <div class="absent">"{@name} · hidden on {project.cascade.breakpoints[at].name}"</div>
     } else if @is_selected {
       <span class="tag">{@name}</span>
