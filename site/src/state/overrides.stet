@@ -1,7 +1,7 @@
 // Changes to a block's layout, at the breakpoint that's being previewed.
 import ../rules/blocks { Block }
 import ../rules/kinds { Slot }
-import ../rules/use_on_all as sharing
+import ../rules/use_on_all
 import ./project
 import ./telling
 import ./workspace
@@ -24,7 +24,7 @@ pub fn clear(slots: [Slot]) {
 }
 
 pub fn use_on_all_blocks(slot: Slot) {
-  outcome = project.change(it => sharing.apply(edit it, slot, workspace.at))
+  outcome = project.change(it => use_on_all.apply(edit it, slot, workspace.at))
   telling.show_aside(outcome.describe(slot.setting, workspace.breakpoint_name))
 }
 
