@@ -15,6 +15,12 @@ pub type Element =
   | image(address: Url, description: Text)
   | drawing(class: Literal, view_box: Literal, shapes: List<Shape>)
 
+// The classes of the section that holds a block's elements.
+pub fn classes(block: Block) -> HtmlName {
+  kind: Literal = block.kind.name
+  "block {kind} tone-{block.content.tone.name} {block.anchor()}"
+}
+
 pub fn inside(block: Block) -> Element {
   content = block.content
   group("inner", match block.kind {

@@ -29,7 +29,7 @@ pub fn html(design: Design) -> Text {
 }
 
 fn section(block: Block) -> Html {
-  classes = "block {block.kind.name} tone-{block.content.tone.name} {block.anchor()}"
+  classes = elements.classes(block)
   "<section id=\"{block.anchor()}\" class=\"{classes}\">\n{write(elements.inside(block))}</section>\n"
 }
 

@@ -39,5 +39,9 @@ pub fn Block.slots(self) -> List<Slot> {
   @kind.settings().map(setting => @slot(setting))
 }
 
-// What links and style rules call this block in the exported page.
-pub fn Block.anchor(self) -> Text { "{@kind.name}-{@id}" }
+// What links and style rules call this block in the exported page. It's an HtmlName so that a view
+// can use it as a class.
+pub fn Block.anchor(self) -> HtmlName {
+  kind: Literal = @kind.name
+  "{kind}-{@id}"
+}

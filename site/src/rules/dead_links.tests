@@ -157,7 +157,7 @@ test "the list has just what visitors would find dead in the file, in its order"
   listed = find(design).map(link => {
     block = design.blocks[link.position]
     hidden_on: List<Size> = if link.reason is :hidden(_, breakpoints) { breakpoints } else { [] }
-    (block.anchor(), "{link.place.words(block)}", hidden_on)
+    ("{block.anchor()}", "{link.place.words(block)}", hidden_on)
   })
 
   expect listed == found_by_visitors(design)

@@ -82,7 +82,7 @@ view PreviewBlock(block: Block, at: Size) {
 }
 
 view Section(block: Block) {
-  <section class="block {block.kind.name} tone-{block.content.tone.name} {block.kind.name}-{block.id}">
+  <section class={elements.classes(block)}>
     <ElementView element={elements.inside(block)}/>
   </section>
 }
