@@ -5,7 +5,7 @@ import ../rules/dead_links
 import ../rules/design { Design }
 import ../rules/differences
 
-pub data Entry {
+pub data OverrideEntry {
   id: Text,
   breakpoint: Text,
   at: Size,
@@ -15,19 +15,19 @@ pub data Entry {
   is_written: Bool,
 }
 
-pub Entry is fields.Fields
+pub OverrideEntry is fields.Fields
 
 // Lists the overrides at narrower breakpoints, and says which of them reach the export.
-pub fn entries(design: Design) -> List<Entry> {
+pub fn override_entries(design: Design) -> List<OverrideEntry> {
   cascade = design.cascade
   layers = differences.layers(cascade, design.slots())
-  var found = List<Entry>()
+  var found = List<OverrideEntry>()
   for at in 1..cascade.count() {
     for block in design.blocks {
       for slot in block.slots() {
         value = cascade.override(slot, at) else continue
         setting = slot.setting
-        found.push(Entry {
+        found.push(OverrideEntry {
           id: "{at}-{block.id}-{setting.name}",
           breakpoint: cascade.breakpoints[at].name,
           at,

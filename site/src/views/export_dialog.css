@@ -5,12 +5,8 @@
 }
 
 .part { height: var(--part-height); padding: 0; --code-max-height: calc(var(--part-height) - 44px) }
-.overrides, .dead-links, .cramped-blocks { max-height: var(--part-height) }
 .verdict { display: flex; flex-wrap: wrap; align-items: center; gap: 2px 10px }
 .verdict + .verdict { margin-top: -8px }
-.wrapped { white-space: normal; overflow-wrap: anywhere }
-.row-link { text-align: start; text-decoration: underline; white-space: normal }
-.source { color: var(--hue) }
 
 @media (max-width: 560px) {
   .export { --part-height: 36dvh }
