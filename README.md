@@ -75,6 +75,20 @@ Where a banner's picture is hidden, its Columns is never cramped, and its space 
 - Other sites and pages aren't visited, so a link to one that's gone isn't listed.
 - A browser that's killed can lose up to a minute of saves. They stay in its local storage all the same, where a rollback can find them.
 
+You can also run into these, which haven't been mended:
+
+- In a narrow window, double-clicking a block doesn't open its words while "Whole page" is chosen.
+- On a touch screen, a preview width of four digits is cut short, as in "12…".
+- A phone on its side has almost no room for the inspector or the preview.
+- Typing the number that a setting inherits makes no override, though clicking an inherited choice does.
+- If you enter a number, press Ctrl+Z and leave the field, the old number stays as an override.
+- A preview width applies as it's typed, so typing 3000 and pressing Tab leaves it at 300.
+- A typed edge stops at its neighbor, with no message.
+- Shortcuts such as Delete run behind the ⋯ menu, but not in Export, where Ctrl+Z doesn't take back Fit page.
+- The list of addresses has `#features-9` where the outline has "Feature row 2", and nothing warns of a link to the wrong block.
+- Some links that can't work aren't listed as dead, such as a bare `mailto:` or `tel:`, `@halo.lamp` and `https://https://example.com`.
+- After a rollback, a large design that can't be read can fill the storage and stop all saving. The editor has no way to discard it.
+
 ## The rules that it keeps
 
 These are **proved** for every design. The proofs stop at the values that are worked out. They don't cover which change a click or a key asks for, what the editor shows, the text of the exported file, or how a browser draws it.
