@@ -1,5 +1,6 @@
-// A name or a number is sent only at Enter, or when its field loses the focus. So whatever could
-// remove that field, or acts before it has lost the focus, first calls one of the three `send`s.
+// A name or a number is sent only at Enter, or when its field loses the focus, and a field
+// that's removed first sends nothing. So code that could remove the field, or that acts before the
+// focus has moved, first calls one of the three `send` functions.
 import browser
 
 // For a command, or anything else after which she may go on typing.
